@@ -94,3 +94,9 @@ fn Mascot.take_off(edit self, height: F64, motion: Motion) {
   @rise = (2.0 * gravity * height).sqrt()
   @motion = motion
 }
+
+// This slows down over the last quarter of a place, so that the mascot doesn't overshoot.
+pub fn Mascot.heading_toward(self, x: F64) -> F64 { ((x - @x) * 4.0).clamp(-1.0, 1.0) }
+
+// This is the highest that it will be from now until it lands.
+pub fn Mascot.peak(self) -> F64 { @y + max(@rise, 0.0).powi(2) / (2.0 * gravity) }

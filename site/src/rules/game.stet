@@ -1,0 +1,79 @@
+// A game is a show, and a mascot that rides it.
+import ./bars { all_bars, bar_of }
+import ./bouquets { Bouquet, hang_bouquets, rigging_height }
+import ./contest { Contest, Seed }
+import ./journey { Journey, Ride, Spot }
+import ./mascot { Controls, Launch, Mascot }
+import ./scoreboard { Award }
+import ./show { Show }
+
+const starting_x = 3.5
+
+// These are the things that happen which are worth a sound or a sparkle.
+pub type Cue = called | awarded(Award) | thrown(Award, Launch) | caught(Spot) | hopped
+
+pub type Game {
+  pub readonly show: Show,
+  pub readonly mascot: Mascot,
+  pub readonly bouquets: List<Bouquet>,
+  pub readonly journey: Journey,
+}
+
+pub fn Game.new(seed: Seed) -> Game {
+  var game = Game {
+    show: Show(Contest(seed)),
+    mascot: Mascot { x: starting_x },
+    bouquets: hang_bouquets(seed, 0),
+    journey: Journey {},
+  }
+
+  game.journey.follow(0, game.mascot)
+  game
+}
+
+pub fn Game.score(self) -> Int { @journey.catches.size }
+
+spec fn unattended(show: Show) -> Show {
+  var next = show
+  _ = next.advance()
+  next
+}
+
+// Plays one tick.
+pub fn Game.advance(edit self, controls: Controls) -> List<Cue> {
+  // The show goes on just as it would with no mascot, wherever that stands and whatever is pressed.
+  claim identical(@show, unattended(old @show))
+
+  var cues = List<Cue>()
+  if @show.is_over() { return cues }
+  (bars_before, call_before) = (all_bars(@show), @show.call())
+  landed = @show.advance()
+  if @show.call() != call_before {
+    @bouquets = hang_bouquets(@show.contest.seed, @show.call())
+    cues.push(:called)
+  }
+
+  was_hopping = @mascot.motion == :hopping
+  @mascot.advance(controls, bars_before, all_bars(@show))
+  if @mascot.motion == :hopping and not was_hopping { cues.push(:hopped) }
+  if landed is some(award) { cues.append(@land(award)) }
+  cues.append(@catch_bouquets())
+  @journey.follow(@show.tick, @mascot)
+  cues
+}
+
+fn Game.land(edit self, award: Award) -> List<Cue> {
+  launch = @mascot.catapult(bar_of(@show, award.to), award.points) else return [:awarded(award)]
+  @journey.rides.push(Ride { tick: @show.tick, award })
+  [:awarded(award), :thrown(award, launch)]
+}
+
+fn Game.catch_bouquets(edit self) -> List<Cue> {
+  (mascot, rigging) = (@mascot, rigging_height(@show))
+  caught = @bouquets
+    .filter(bouquet => bouquet.is_reached_by(mascot, rigging))
+    .map(bouquet => Spot { tick: @show.tick, x: bouquet.x, y: rigging + bouquet.above_leader })
+  @bouquets.retain(bouquet => not bouquet.is_reached_by(mascot, rigging))
+  @journey.catches.extend(caught)
+  caught.map(spot => Cue.caught(spot))
+}

@@ -1,0 +1,75 @@
+import ./autopilot { autopilot, chase }
+import ./bars { tallest }
+import ./bouquets { bouquet_count }
+import ./countries { Country, borders }
+
+fn play(seed: Seed, player: fn(Game) -> Controls) -> Game {
+  var game = Game(seed)
+  while not game.show.is_over() { _ = game.advance(player(game)) }
+
+  game
+}
+
+// Waits on a country that's still to get points, and follows an award once it's seen on its way.
+fn guesser(game: Game, knows_leanings: Bool) -> Controls {
+  show = game.show
+  if show.ticks_to_next_award() < 40 { return autopilot(game) }
+  voter = show.ballot().voter
+  is_neighborly = show.contest.friendships.leaning(voter) == :neighbors
+  candidates = Country.all.filter(country => {
+    country != voter
+      and not show.announced(show.call()).any(award => award.to == country)
+      and (not knows_leanings or borders(voter, country) == is_neighborly)
+  })
+
+  chase(game, candidates.first())
+}
+
+fn total_score(player: fn(Game) -> Controls) -> Int {
+  [1, 2, 3, 4].sum(seed => play(seed, player).score())
+}
+
+test "it pays to know who favors their neighbors" {
+  set_time_limit(120s)
+  idle = total_score(_ => Controls {})
+  blind = total_score(game => guesser(game, false))
+  informed = total_score(game => guesser(game, true))
+  expect idle * 4 < blind and blind * 5 < informed * 4
+}
+
+test "wild play changes no vote, never leaves the stage, and catches nothing without a throw" (
+  seed: Seed,
+  moves: [(i8, Bool); 32],
+) {
+  var game = Game(seed), show = Show(Contest(seed))
+  while game.show.call() < 3 {
+    (heading, hop) = moves[game.show.tick / 45 % moves.size]
+    for cue in game.advance(Controls { heading: F64(heading).clamp(-1.0, 1.0), hop }) {
+      if cue is :caught(spot) {
+        expect game.mascot.motion == :flying and spot.y > tallest(all_bars(game.show)) + 27.0
+      }
+    }
+
+    _ = show.advance()
+    expect 0.0 < game.mascot.x < 8.0 and 0.0 <= game.mascot.y < 400.0
+  }
+
+  expect game.show.board == show.board
+}
+
+test "each bouquet is either caught once or hoisted away" {
+  var game = Game(5), missed = 0
+  while not game.show.is_over() {
+    hanging = game.bouquets.size
+    if game.advance(autopilot(game)).has(:called) { missed += hanging }
+  }
+
+  expect game.score() > 0 and game.score() + missed + game.bouquets.size == bouquet_count
+}
+
+test "the journey runs without a gap from the first tick to the last, and then stops" {
+  var game = play(5, autopilot)
+  expect game.advance(Controls { heading: 1.0 }).is_empty()
+  expect game.journey.path.map(spot => Int(spot.tick)) == List.filled_by(5761, i => i * 4)
+  expect game.journey.path.last() == Spot { tick: 23_040, x: game.mascot.x, y: game.mascot.y }
+}

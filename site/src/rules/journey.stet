@@ -1,0 +1,21 @@
+// The record of where the mascot went, which the closing chart traces.
+import ./mascot { Mascot }
+import ./scoreboard { Award }
+import ./timetable { Tick }
+
+// This many ticks apart, footprints make a smooth line.
+const footprint_ticks = 4
+
+pub data Spot { tick: Tick, x: F64, y: F64 }
+pub data Ride { tick: Tick, award: Award }
+
+pub data Journey { path: List<Spot> = [], catches: List<Spot> = [], rides: List<Ride> = [] }
+
+pub fn Journey.follow(edit self, tick: Tick, mascot: Mascot) {
+  if tick % footprint_ticks == 0 { @path.push(Spot { tick, x: mascot.x, y: mascot.y }) }
+}
+
+pub fn Journey.twelves_ridden(self) -> Int { @rides.count(ride => ride.award.points == 12) }
+
+// This is the greatest height that the mascot reached, in points.
+pub fn Journey.peak(self) -> F64 { @path.map(spot => spot.y).max() else 0.0 }
