@@ -1,0 +1,33 @@
+// Turns the game's places and points into pixels.
+import ../rules/bars { stage_width }
+
+// The width and height are the canvas's, and the ceiling is the number of points at its top edge.
+pub data Chart { width: F64, height: F64, ceiling: F64 }
+
+pub fn Chart.is_narrow(self) -> Bool { @width < 700.0 }
+
+// The axis's labels go to the left of this.
+pub fn Chart.left(self) -> F64 {
+  if @is_narrow() { 26.0 } else { 48.0 }
+}
+
+// Flags and names go below this.
+pub fn Chart.floor(self) -> F64 {
+  @height - if @is_narrow() { 72.0 } else { 92.0 }
+}
+
+pub fn Chart.place_width(self) -> F64 { (@width - @left() * 1.25) / stage_width }
+
+pub fn Chart.x(self, places: F64) -> F64 { @left() + places * @place_width() }
+
+pub fn Chart.y(self, points: F64) -> F64 { @floor() * (1.0 - points / @ceiling) }
+
+pub fn Chart.places_at(self, x: F64) -> F64 { (x - @left()) / @place_width() }
+
+// The mascot and the bouquets keep their size when the axis stretches, but shrink on a phone.
+pub fn Chart.sprite_scale(self) -> F64 { min(@width / 900.0, @height / 560.0).clamp(0.62, 1.3) }
+
+// This is how many points there are between grid lines.
+pub fn Chart.grid_step(self) -> Int {
+  [10, 20, 50].first_where(step => @floor() - @y(F64(step)) >= 40.0) else 100
+}

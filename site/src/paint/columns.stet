@@ -1,0 +1,77 @@
+// The bars, with their totals, and the flags and names that travel beneath them.
+import browser
+import ../rules/bars { Bar, all_bars }
+import ../rules/countries { Country }
+import ../rules/show { Show }
+import ./brush { Pen, boards, chalk, faded, ink, label, placed, shape }
+import ./chart { Chart }
+import ./flags { flag_height, flag_width, patches }
+
+// The bar that has just won points is drawn last, so it passes in front of those that it overtakes.
+pub fn paint_columns(pen: Pen, chart: Chart, show: Show) {
+  winner = show.board.awards.last()?.to
+  for bar in all_bars(show).sorted_by(bar => bar.country == winner) {
+    paint_bar(pen, chart, bar)
+    paint_total(pen, chart, bar, show.board.total(bar.country))
+    paint_nameplate(pen, chart, bar)
+  }
+}
+
+fn paint_bar(pen: Pen, chart: Chart, bar: Bar) {
+  gap = chart.place_width() * 0.03
+  (left, top) = (chart.x(bar.left) + gap, chart.y(bar.height))
+  (width, height) = (chart.place_width() - 2.0 * gap, chart.floor() - top)
+  pen.fill_style = bar.country.color
+  pen.begin_path()
+  pen.round_rect(left, top, width, height, [5, 5, 0, 0])
+  pen.fill()
+
+  // The shadow starts below the total, which needs the bar's full color behind it.
+  shadow = pen.create_linear_gradient(0, top + 36.0, 0, top + max(height, 140.0))
+  shadow.add_color_stop(0, faded(ink, 0.0))
+  shadow.add_color_stop(1, faded(ink, 0.55))
+  pen.fill_style = shadow
+  pen.fill()
+
+  // This strip shows where a bar is, even while it has no points.
+  pen.fill_style = bar.country.color
+  pen.fill_rect(left, chart.floor(), width, 4)
+}
+
+fn paint_total(pen: Pen, chart: Chart, bar: Bar, total: Int) {
+  size = if chart.is_narrow() { 15.0 } else { 22.0 }
+  (x, top) = (chart.x(bar.middle()), chart.y(bar.height))
+  if chart.floor() - top >= size * 1.4 {
+    label(pen, "{total}", x, top + size * 0.8, size, ink)
+  } else {
+    label(pen, "{total}", x, top - size * 0.6, size * 0.8, chalk)
+  }
+}
+
+fn paint_nameplate(pen: Pen, chart: Chart, bar: Bar) {
+  x = chart.x(bar.middle())
+
+  // A plate hides any that it passes, so two names never run together.
+  pen.fill_style = boards
+  pen.fill_rect(chart.x(bar.left), chart.floor() + 4.0, chart.place_width(), chart.height)
+  if chart.is_narrow() {
+    paint_flag(pen, bar.country, x, chart.floor() + 21.0, 1.0)
+    label(pen, bar.country.code, x, chart.floor() + 41.0, 11.0, chalk)
+  } else {
+    paint_flag(pen, bar.country, x, chart.floor() + 27.0, 1.4)
+    label(
+      pen,
+      bar.country.title,
+      x,
+      chart.floor() + 54.0,
+      min(chart.place_width() / 8.0, 14.0),
+      chalk,
+    )
+  }
+}
+
+fn paint_flag(pen: Pen, country: Country, x: F64, y: F64, scale: F64) {
+  placed(pen, x - flag_width * scale / 2.0, y - flag_height * scale / 2.0, scale, () => {
+    for patch in patches(country) { shape(pen, patch.path, patch.color) }
+  })
+}

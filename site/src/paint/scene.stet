@@ -1,0 +1,22 @@
+// Puts the layers of a frame together.
+import ../rules/bars { all_bars, tallest }
+import ../rules/game { Game }
+import ./backdrop { paint_arena, paint_floor, paint_grid }
+import ./brush { Pen }
+import ./chart { Chart }
+import ./columns { paint_columns }
+import ./sprites { paint_hanging_bouquets, paint_mascot }
+
+// The axis stretches to keep the highest bouquet in view, and the top of the mascot's flight.
+pub fn live_ceiling(game: Game) -> F64 {
+  max(tallest(all_bars(game.show)) + 76.0, game.mascot.peak() + 16.0)
+}
+
+pub fn paint_live(pen: Pen, chart: Chart, game: Game, seconds: F64) {
+  paint_arena(pen, chart, game.show.ballot().voter.color, seconds)
+  paint_grid(pen, chart)
+  paint_floor(pen, chart)
+  paint_columns(pen, chart, game.show)
+  paint_hanging_bouquets(pen, chart, game, seconds)
+  paint_mascot(pen, chart, game.mascot, seconds)
+}

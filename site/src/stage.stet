@@ -1,0 +1,52 @@
+// The canvas, and the loop that plays and paints each frame.
+import browser
+import ./paint/brush { Pen }
+import ./paint/chart { Chart }
+import ./paint/scene { live_ceiling, paint_live }
+import ./rules/timetable
+import ./session
+
+// A frame that takes longer than this slows the show down, so that nobody misses a vote.
+const longest_frame_ms = 250.0
+
+// This is how quickly the axis stretches to a new ceiling.
+const zoom_rate = 3.0
+
+var ceiling = live_ceiling(session.game)
+
+pub view Stage() {
+  <canvas role="img" aria-label="The scoreboard" on.mount={await animate(element)}></canvas>
+}
+
+fn animate(canvas: HTMLCanvasElement) {
+  pen = canvas.get_context("2d") else return
+  var last_frame = await Window.next_frame()
+  loop {
+    now = await Window.next_frame()
+    seconds = min(now - last_frame, longest_frame_ms) / 1000.0
+    last_frame = now
+    session.play(seconds)
+    @ceiling += (live_ceiling(session.game) - @ceiling) * (1.0 - (-zoom_rate * seconds).exp())
+    paint_live(pen, fit(canvas, pen), session.game, timetable.seconds(session.game.show.tick))
+  }
+}
+
+// Gives the canvas one pixel for each of the screen's, while the pen goes on using CSS pixels.
+fn fit(canvas: HTMLCanvasElement, pen: Pen) -> Chart {
+  ratio = window.device_pixel_ratio
+  chart = Chart {
+    width: F64(canvas.client_width),
+    height: F64(canvas.client_height),
+    ceiling: @ceiling,
+  }
+
+  (width, height) =
+    ((chart.width * ratio).ceil().to_int_clamped(), (chart.height * ratio).ceil().to_int_clamped())
+  if canvas.width != width or canvas.height != height {
+    canvas.width = width
+    canvas.height = height
+  }
+
+  pen.set_transform(ratio, 0, 0, ratio, 0, 0)
+  chart
+}
