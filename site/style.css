@@ -48,3 +48,46 @@ h1 {
   width: 100%;
   height: 100%;
 }
+
+.studio > header { min-height: 3.5rem }
+.studio :is(h1, h2, h3, p) { margin-block: 0 }
+.studio h2 { font-size: 1.15rem; font-weight: 700 }
+.studio .muted { color: var(--haze) }
+.stage canvas { touch-action: none; user-select: none }
+
+.score {
+  display: flex;
+  align-items: center;
+  gap: 0.4rem;
+  font-size: 1.15rem;
+  font-weight: 700;
+  font-variant-numeric: tabular-nums;
+  white-space: nowrap;
+}
+
+.score svg { color: #ff7eb6 }
+
+/* Its height is fixed, so that the stage doesn't shift as the words change. */
+.caption {
+  grid-area: caption;
+  display: grid;
+  align-items: center;
+  height: 5.5rem;
+  padding-inline: 1.25rem;
+  border-top: 1px solid var(--edge);
+  background: var(--panel);
+}
+
+.panel {
+  grid-area: panel;
+  display: flex;
+  flex-direction: column;
+  gap: 1rem;
+  padding: 1.25rem;
+  overflow-y: auto;
+  border-inline-start: 1px solid var(--edge);
+  background: var(--panel);
+}
+
+dialog { background: var(--panel); border-color: var(--edge); max-width: 24rem }
+dialog .row { margin-top: 1rem }

@@ -1,9 +1,60 @@
 // Riding the Scoreboard: a game that's played on a song contest's live bar chart.
+import icons { Icon }
+import widgets/dialog
+import ./controls
+import ./session
 import ./stage { Stage }
+import ./welcome { Instructions, StartBar }
 
 view Page() {
-  <main class="studio dark">
-    <header><h1>"Riding the Scoreboard"</h1></header>
+  <main class="studio dark" on.keydown={press_key(event)} on.keyup={controls.release_key(event)}>
+    <Header/>
     <div class="stage"><Stage/></div>
+    <div class="caption">
+      if session.phase == :rehearsing { <StartBar/> }
+    </div>
+    <aside class="panel">
+      if session.phase == :rehearsing { <Instructions/> }
+    </aside>
+    if session.phase == :paused { <PauseDialog/> }
   </main>
+}
+
+fn press_key(event: KeyEvent) {
+  if session.phase != :playing or event.ctrl or event.meta or event.alt { return }
+  if event.key is "Escape" | "p" | "P" {
+    event.prevent_default()
+    if not event.repeat { session.pause() }
+  } else if controls.press_key(event) {
+    event.prevent_default()
+  }
+}
+
+view Header() {
+  <header>
+    <h1>"Riding the Scoreboard"</h1>
+    if session.phase is :playing | :paused {
+      <p class="score">
+        <Icon name={icons.flower_2}/>{session.game.score().with_noun("bouquet", "bouquets")}
+      </p>
+      <button class="icon ghost" aria-label="Pause" on.click={session.pause()}>
+        <Icon name={icons.pause}/>
+      </button>
+    }
+  </header>
+}
+
+view PauseDialog() {
+  <dialog.Dialog
+    aria-label="Paused"
+    on.close={session.resume()}
+    on.keydown={if event.key is "p" | "P" and not event.repeat { session.resume() }}
+  >
+    <h2>"We'll be right back"</h2>
+    <p>"The show is paused."</p>
+    <div class="row">
+      <button class="primary" autofocus on.click={session.resume()}>"Resume"</button>
+      <button on.click={session.start()}>"Start over"</button>
+    </div>
+  </dialog.Dialog>
 }

@@ -1,7 +1,51 @@
-import test_tabs { css, open_tab, wait }
+import test_tabs { css, open_tab, role, wait }
+import ./helpers { standings, start_show }
 
-test "the stage is painted" with test_tabs {
-  tab = open_tab("/")
-  wait(100ms)
-  expect tab.color_at(css("canvas"), 5.0, 5.0).a == 255
+with test_tabs
+
+const empty_board = "A bar chart: Fjordania 0, Marzipania 0, Upper Yodel 0, Glitzerland 0, San Tremolo 0, Balladia 0, Discovia 0, Kazoostan 0"
+
+test "the rehearsal leaves nothing behind when the show starts" {
+  tab = open_tab("/?contest=7")
+  wait(500ms)
+  expect tab.is_visible("Contest no. 7") and standings(tab) != empty_board
+  tab.press("enter")
+  expect standings(tab) == empty_board and tab.texts(css(".score")) == ["0 bouquets"]
+}
+
+test "an address with no usable number opens the contest of the day" {
+  tab = open_tab(each("/", "/?contest=0", "/?contest=100000", "/?contest=abba"))
+
+  // The tests' date, 2027-03-01, is 20,878 days after the first of 1970.
+  expect tab.is_visible("Contest no. 20879")
+}
+
+test "no vote is announced during a pause" {
+  key = each("p", "escape")
+  tab = start_show()
+  tab.press(key)
+  wait(5s)
+  expect tab.is_visible(role(:dialog)) and standings(tab) == empty_board
+  tab.press(key)
+  wait(2s)
+  expect not tab.is_visible(role(:dialog)) and standings(tab) != empty_board
+}
+
+test "leaving the tab pauses the show" {
+  tab = start_show()
+  tab.hide()
+  tab.show()
+  wait(3s)
+  expect tab.is_visible("Resume") and standings(tab) == empty_board
+}
+
+test "starting over clears the board, and plays the same votes again" {
+  tab = start_show()
+  wait(6s)
+  first_time = standings(tab)
+  tab.click("Pause")
+  tab.click("Start over")
+  expect standings(tab) == empty_board
+  wait(6s)
+  expect standings(tab) == first_time
 }

@@ -1,17 +1,73 @@
-// The state of the page: which game is on, and how far it has got.
+// The state of the page: which contest is on, and how far its game has got.
+import router
+import ./controls
 import ./rules/autopilot { autopilot }
+import ./rules/contest { Seed, max_seed }
 import ./rules/game { Game }
-import ./rules/timetable { tick_seconds }
+import ./rules/timetable { call_ticks, tick_seconds }
 
-pub var game = Game(1)
+pub type Phase = rehearsing | playing | paused | finished
+
+pub var seed = seed_in_address() else seed_of_the_day()
+pub var phase = Phase.rehearsing
+pub var game = rehearsal(@seed)
 
 // This is the time that has passed but doesn't yet make a whole tick.
 var spare_seconds = 0.0
 
+fn seed_in_address() -> Seed? { Seed.of(try (try router.query("contest")).to_int()) }
+
+fn seed_of_the_day() -> Seed { 1 + (Clock.now().ms() / 24h.ms()).floor_mod(max_seed) }
+
+// The rehearsal is another contest, so that it spoils nothing. It's joined once the bars have
+// grown.
+fn rehearsal(real_seed: Seed) -> Game {
+  var practice = Game(real_seed % max_seed + 1)
+  while practice.show.tick < call_ticks * 9 / 2 { _ = practice.advance(autopilot(practice)) }
+
+  practice
+}
+
+pub fn start() {
+  controls.release_all()
+  @game = Game(@seed)
+  @phase = :playing
+}
+
+pub fn pause() {
+  controls.release_all()
+  if @phase == :playing { @phase = :paused }
+}
+
+pub fn resume() {
+  if @phase == :paused { @phase = :playing }
+}
+
+// A key that's let go in another window is never reported, and nobody is watching the votes.
+task pause_when_away {
+  loop {
+    await Window.wait_for(["blur", "visibilitychange"])
+    pause()
+  }
+}
+
 pub fn play(seconds: F64) {
+  if @phase is :paused | :finished { return }
   @spare_seconds += seconds
   while @spare_seconds >= tick_seconds {
     @spare_seconds -= tick_seconds
-    _ = @game.advance(autopilot(@game))
+    pressed = if @phase == :playing {
+      controls.take_controls(@game.mascot)
+    } else {
+      autopilot(@game)
+    }
+
+    _ = @game.advance(pressed)
   }
+
+  if @game.show.is_over() { close_show() }
+}
+
+fn close_show() {
+  if @phase == :playing { @phase = :finished } else { @game = rehearsal(@seed) }
 }

@@ -1,5 +1,6 @@
 // The canvas, and the loop that plays and paints each frame.
 import browser
+import ./controls
 import ./paint/brush { Pen }
 import ./paint/chart { Chart }
 import ./paint/scene { live_ceiling, paint_live }
@@ -14,8 +15,30 @@ const zoom_rate = 3.0
 
 var ceiling = live_ceiling(session.game)
 
+live standings = session.game.show.board.rows.map(row => "{row.country.title} {row.total}")
+
+live whereabouts = match session.game.mascot.motion {
+  :standing(country) => "standing on {country.title}"
+  :climbing(country) => "climbing {country.title}"
+  :hopping | :flying | :falling => "in the air"
+}
+
+live description = "A bar chart: {@standings.join(", ")}. Douze is {@whereabouts}."
+
 pub view Stage() {
-  <canvas role="img" aria-label="The scoreboard" on.mount={await animate(element)}></canvas>
+  <canvas
+    role="img"
+    aria-label={@description}
+    on.mount={await animate(element)}
+    on.pointerdown={if event.button == 0 { controls.press_pointer(event.id, place_of(event)) }}
+    on.pointermove={controls.move_pointer(event.id, place_of(event))}
+    on.pointerup={controls.release_pointer(event.id)}
+    on.pointercancel={controls.release_pointer(event.id)}
+  ></canvas>
+}
+
+fn place_of(event: PointerEvent) -> F64 {
+  Chart { width: event.width, height: event.height, ceiling: @ceiling }.places_at(event.x)
 }
 
 fn animate(canvas: HTMLCanvasElement) {

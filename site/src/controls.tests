@@ -1,0 +1,71 @@
+import test_tabs { css, wait }
+import ./helpers { hold_key, start_show, whereabouts }
+
+// Until the first award, the bars stand in the table's order and Douze starts on Glitzerland's.
+with test_tabs
+
+test "a key runs one way for as long as it's held" {
+  set_time_limit(120s)
+  (key, country) = each(
+    ("left", "Upper Yodel"),
+    ("a", "Upper Yodel"),
+    ("right", "San Tremolo"),
+    ("d", "San Tremolo"),
+  )
+  tab = start_show()
+  hold_key(tab, key, 300ms)
+  wait(800ms)
+  expect whereabouts(tab) == "standing on {country}"
+}
+
+test "of two held keys the newer wins, and the older takes over when that's let go" {
+  tab = start_show()
+  tab.key_down("left")
+  hold_key(tab, "right", 400ms)
+  expect whereabouts(tab) == "standing on San Tremolo"
+  wait(800ms)
+  expect whereabouts(tab) == "standing on Upper Yodel"
+}
+
+test "one press is one hop, however long it's held" {
+  key = each("space", "up", "w")
+  tab = start_show()
+  wait(100ms)
+  tab.key_down(key)
+  wait(300ms)
+  expect whereabouts(tab) == "in the air"
+  wait(700ms)
+  tab.key_repeat(key)
+  wait(200ms)
+  expect whereabouts(tab) == "standing on Glitzerland"
+}
+
+test "Douze runs to a pointer that's held, and not to one that only hovers" {
+  tab = start_show()
+  tab.point_at(css("canvas"), 100.0, 300.0)
+  wait(400ms)
+  expect whereabouts(tab) == "standing on Glitzerland"
+  tab.pointer_down()
+  tab.point_at(css("canvas"), 665.0, 300.0)
+  wait(1s)
+  expect whereabouts(tab) == "standing on Balladia"
+}
+
+test "a touch that's interrupted stops the run" {
+  tab = start_show()
+  tab.finger_down(css("canvas"), 900.0, 300.0)
+  wait(300ms)
+  tab.cancel_touch()
+  wait(1s)
+  expect whereabouts(tab) == "standing on San Tremolo"
+}
+
+test "a key that's let go during a pause doesn't stick" {
+  tab = start_show()
+  tab.key_down("left")
+  tab.press("p")
+  tab.key_up("left")
+  tab.click("Resume")
+  wait(1s)
+  expect whereabouts(tab) == "standing on Glitzerland"
+}

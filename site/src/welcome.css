@@ -1,0 +1,36 @@
+.start-bar {
+  display: flex;
+  align-items: center;
+  gap: 0.75rem;
+}
+
+.start-bar > div { flex: 1 }
+
+.start-bar .primary {
+  padding: 0.8rem 1.5rem;
+  font-size: 1.1rem;
+  font-weight: 700;
+}
+
+.steps {
+  display: grid;
+  gap: 0.9rem;
+  margin: 0;
+  padding-inline-start: 1.4rem;
+  color: var(--haze);
+}
+
+.steps li::marker { color: var(--gold); font-weight: 700 }
+.steps strong { display: block; color: var(--chalk) }
+
+.keys {
+  display: grid;
+  grid-template-columns: auto 1fr;
+  gap: 0.5rem 1rem;
+  margin: auto 0 0;
+  padding-top: 1rem;
+  border-top: 1px solid var(--edge);
+}
+
+.keys dt { color: var(--haze) }
+.keys dd { margin: 0 }

@@ -1,0 +1,41 @@
+// The opening screen, which surrounds a rehearsal.
+import ./session
+
+pub view StartBar() {
+  <div class="start-bar">
+    <div>
+      <h2>"Contest no. {session.seed}"</h2>
+      <p class="muted">"Sixteen calls, about three minutes. That's only a rehearsal above."</p>
+    </div>
+    <button class="primary" autofocus on.click={session.start()}>"Start the show"</button>
+  </div>
+}
+
+pub view Instructions() {
+  <h2>"The votes are in. Hold on tight."</h2>
+  <p>
+    "You're Douze, the contest's canary. You can't fly, and the bouquets hang far above the leader."
+  </p>
+  <ol class="steps">
+    <li>
+      <strong>"Stand where the points will land. "</strong>
+      "The bar leaps and throws you. A twelve throws you highest."
+    </li>
+    <li>
+      <strong>"Learn who likes whom. "</strong>
+      "Five countries favor their neighbors, and three their faraway friends. Their greetings give them away, and each one votes twice."
+    </li>
+    <li>
+      <strong>"Hop just before they land. "</strong>
+      "You'll go higher still. Then steer through the flowers."
+    </li>
+  </ol>
+  <dl class="keys">
+    <dt>"Run"</dt>
+    <dd><kbd>"←"</kbd>" "<kbd>"→"</kbd>" or hold on the stage"</dd>
+    <dt>"Hop"</dt>
+    <dd><kbd>"Space"</kbd>" or "<kbd>"↑"</kbd></dd>
+    <dt>"Pause"</dt>
+    <dd><kbd>"P"</kbd>" or "<kbd>"Esc"</kbd></dd>
+  </dl>
+}
