@@ -91,3 +91,5 @@ h1 {
 
 dialog { background: var(--panel); border-color: var(--edge); max-width: 24rem }
 dialog .row { margin-top: 1rem }
+
+.flag { flex: none; width: 1.7rem; border-radius: 2px }

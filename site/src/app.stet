@@ -1,6 +1,7 @@
 // Riding the Scoreboard: a game that's played on a song contest's live bar chart.
 import icons { Icon }
 import widgets/dialog
+import ./call { Call }
 import ./controls
 import ./session
 import ./stage { Stage }
@@ -11,7 +12,7 @@ view Page() {
     <Header/>
     <div class="stage"><Stage/></div>
     <div class="caption">
-      if session.phase == :rehearsing { <StartBar/> }
+      if session.phase == :rehearsing { <StartBar/> } else { <Call/> }
     </div>
     <aside class="panel">
       if session.phase == :rehearsing { <Instructions/> }

@@ -13,7 +13,7 @@ pub fn Chart.left(self) -> F64 {
 
 // Flags and names go below this.
 pub fn Chart.floor(self) -> F64 {
-  @height - if @is_narrow() { 72.0 } else { 92.0 }
+  @height - if @is_narrow() { 72.0 } else { 96.0 }
 }
 
 pub fn Chart.place_width(self) -> F64 { (@width - @left() * 1.25) / stage_width }

@@ -1,4 +1,4 @@
-const chart = Chart { width: 860.0, height: 592.0, ceiling: 125.0 }
+const chart = Chart { width: 860.0, height: 596.0, ceiling: 125.0 }
 
 test "points rise evenly from the floor to the top edge" {
   expect chart.y(0.0) == 500.0 and chart.y(62.5) == 250.0 and chart.y(125.0) == 0.0

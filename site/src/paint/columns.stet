@@ -6,6 +6,7 @@ import ../rules/show { Show }
 import ./brush { Pen, boards, chalk, faded, ink, label, placed, shape }
 import ./chart { Chart }
 import ./flags { flag_height, flag_width, patches }
+import ./votes { paint_clues }
 
 // The bar that has just won points is drawn last, so it passes in front of those that it overtakes.
 pub fn paint_columns(pen: Pen, chart: Chart, show: Show) {
@@ -14,6 +15,7 @@ pub fn paint_columns(pen: Pen, chart: Chart, show: Show) {
     paint_bar(pen, chart, bar)
     paint_total(pen, chart, bar, show.board.total(bar.country))
     paint_nameplate(pen, chart, bar)
+    if not show.is_over() { paint_clues(pen, chart, show, bar) }
   }
 }
 

@@ -6,6 +6,7 @@ import ./brush { Pen }
 import ./chart { Chart }
 import ./columns { paint_columns }
 import ./sprites { paint_hanging_bouquets, paint_mascot }
+import ./votes { paint_next_award }
 
 // The axis stretches to keep the highest bouquet in view, and the top of the mascot's flight.
 pub fn live_ceiling(game: Game) -> F64 {
@@ -18,5 +19,6 @@ pub fn paint_live(pen: Pen, chart: Chart, game: Game, seconds: F64) {
   paint_floor(pen, chart)
   paint_columns(pen, chart, game.show)
   paint_hanging_bouquets(pen, chart, game, seconds)
+  paint_next_award(pen, chart, game.show)
   paint_mascot(pen, chart, game.mascot, seconds)
 }
