@@ -3,6 +3,7 @@ import icons { Icon }
 import widgets/dialog
 import ./call { Call }
 import ./controls
+import ./notebook { Notebook }
 import ./session
 import ./stage { Stage }
 import ./welcome { Instructions, StartBar }
@@ -15,7 +16,7 @@ view Page() {
       if session.phase == :rehearsing { <StartBar/> } else { <Call/> }
     </div>
     <aside class="panel">
-      if session.phase == :rehearsing { <Instructions/> }
+      if session.phase == :rehearsing { <Instructions/> } else { <Notebook/> }
     </aside>
     if session.phase == :paused { <PauseDialog/> }
   </main>

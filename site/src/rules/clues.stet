@@ -1,6 +1,7 @@
 // What the page may tell the player about the votes to come. Apart from the greeting, it's all
 // taken from the map and from awards that have already landed.
 import ./countries { Country, borders }
+import ./friendships { Leaning }
 import ./scoreboard { Award, Points }
 import ./show { Show }
 
@@ -25,6 +26,14 @@ pub fn reminder(show: Show, country: Country) -> Points? {
   if show.ballot().round != :public { return none }
   points = try points_in(jury_awards(show, show.ballot().voter), country)
   if points >= 8 { points } else { none }
+}
+
+pub data Note { leaning: Leaning, favorite: Country }
+
+// A country's leaning is plain to see once its jury has given its twelve.
+pub fn note_on(show: Show, voter: Country) -> Note? {
+  twelve = try jury_awards(show, voter).first_where(award => award.points == 12)
+  Note { leaning: show.contest.friendships.leaning(voter), favorite: twelve.to }
 }
 
 fn points_in(awards: [Award], country: Country) -> Points? {

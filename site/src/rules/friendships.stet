@@ -10,7 +10,10 @@ const max_fondness = 42
 const favor = 60
 
 // A country favors either the countries that it borders, or those that it doesn't.
-pub type Leaning = neighbors | faraway
+pub table Leaning | title: Str {
+  neighbors       | "its neighbors"
+  faraway         | "faraway friends"
+}
 
 type Fondness = Int where 0 <= it <= max_fondness
 type Taste { leaning: Leaning, fondness: [Fondness; country_count] }
