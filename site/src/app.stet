@@ -4,6 +4,7 @@ import widgets/dialog
 import ./call { Call }
 import ./controls
 import ./notebook { Notebook }
+import ./results { Results, Retrace }
 import ./session
 import ./stage { Stage }
 import ./welcome { Instructions, StartBar }
@@ -13,10 +14,18 @@ view Page() {
     <Header/>
     <div class="stage"><Stage/></div>
     <div class="caption">
-      if session.phase == :rehearsing { <StartBar/> } else { <Call/> }
+      match session.phase {
+        :rehearsing => <StartBar/>
+        :playing | :paused => <Call/>
+        :finished => <Retrace/>
+      }
     </div>
     <aside class="panel">
-      if session.phase == :rehearsing { <Instructions/> } else { <Notebook/> }
+      match session.phase {
+        :rehearsing => <Instructions/>
+        :playing | :paused => <Notebook/>
+        :finished => <Results/>
+      }
     </aside>
     if session.phase == :paused { <PauseDialog/> }
   </main>

@@ -1,4 +1,4 @@
-import test_tabs { BrowserTab, css, open_tab, wait }
+import test_tabs { BrowserTab, TestColor, css, open_tab, wait }
 
 // Opens contest 7 and starts its show.
 pub fn start_show(frame_rate: Int = 20) -> BrowserTab {
@@ -20,3 +20,28 @@ pub fn standings(tab: BrowserTab) -> Text { tab.name_of(css("canvas")).cut('.').
 pub fn whereabouts(tab: BrowserTab) -> Text {
   (tab.name_of(css("canvas")).cut_text("Douze is ").1 else "").replace(".", "")
 }
+
+// Waits on Marzipania, whose twelve throws Douze through the three highest bouquets of the first
+// call.
+fn ride_first_twelve(tab: BrowserTab) {
+  tab.point_at(css("canvas"), 520.0, 300.0)
+  tab.pointer_down()
+  wait(12s)
+  tab.pointer_up()
+}
+
+// After that, Left is held to the end, which keeps her at the edge of whichever bar is leading.
+pub fn finish_show() -> BrowserTab {
+  tab = start_show(frame_rate: 4)
+  ride_first_twelve(tab)
+  hold_key(tab, "left", 181s)
+  tab
+}
+
+// Reads the canvas at a place and a number of points, when `ceiling` is the top of its axis.
+pub fn color_on_chart(tab: BrowserTab, place: F64, points: F64, ceiling: F64) -> TestColor {
+  floor = tab.bounding_box(css("canvas")).height - 96.0
+  tab.color_at(css("canvas"), 48.0 + place * 112.5, floor * (1.0 - points / ceiling))
+}
+
+pub fn hex(color: TestColor) -> Text { "#{color.r.hex(2)}{color.g.hex(2)}{color.b.hex(2)}" }

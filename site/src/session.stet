@@ -4,13 +4,18 @@ import ./controls
 import ./rules/autopilot { autopilot }
 import ./rules/contest { Seed, max_seed }
 import ./rules/game { Game }
-import ./rules/timetable { call_ticks, tick_seconds }
+import ./rules/timetable { Tick, call_ticks, show_ticks, tick_seconds }
+
+const unrolling_ms = 8000.0
 
 pub type Phase = rehearsing | playing | paused | finished
 
 pub var seed = seed_in_address() else seed_of_the_day()
 pub var phase = Phase.rehearsing
 pub var game = rehearsal(@seed)
+
+// The closing chart draws the journey as far as this tick.
+pub var traced: Tick = 0
 
 // This is the time that has passed but doesn't yet make a whole tick.
 var spare_seconds = 0.0
@@ -69,5 +74,26 @@ pub fn play(seconds: F64) {
 }
 
 fn close_show() {
-  if @phase == :playing { @phase = :finished } else { @game = rehearsal(@seed) }
+  if @phase == :rehearsing {
+    @game = rehearsal(@seed)
+  } else {
+    @phase = :finished
+    unroll_journey()
+  }
+}
+
+action unroll_journey() {
+  restart if running
+
+  @traced = 0
+  began = await Window.next_frame()
+  while @traced < show_ticks {
+    share = ((await Window.next_frame()) - began) / unrolling_ms
+    @traced = (share * F64(show_ticks)).to_int_clamped(0, show_ticks)
+  }
+}
+
+pub fn trace_to(tick: Tick) {
+  unroll_journey.stop()
+  @traced = tick
 }

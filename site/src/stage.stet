@@ -3,6 +3,7 @@ import browser
 import ./controls
 import ./paint/brush { Pen }
 import ./paint/chart { Chart }
+import ./paint/closing { closing_ceiling, paint_closing }
 import ./paint/scene { live_ceiling, paint_live }
 import ./rules/timetable
 import ./session
@@ -49,8 +50,26 @@ fn animate(canvas: HTMLCanvasElement) {
     seconds = min(now - last_frame, longest_frame_ms) / 1000.0
     last_frame = now
     session.play(seconds)
-    @ceiling += (live_ceiling(session.game) - @ceiling) * (1.0 - (-zoom_rate * seconds).exp())
-    paint_live(pen, fit(canvas, pen), session.game, timetable.seconds(session.game.show.tick))
+    zoom(seconds)
+    paint(pen, fit(canvas, pen))
+  }
+}
+
+fn zoom(seconds: F64) {
+  wanted = if session.phase == :finished {
+    closing_ceiling(session.game)
+  } else {
+    live_ceiling(session.game)
+  }
+
+  @ceiling += (wanted - @ceiling) * (1.0 - (-zoom_rate * seconds).exp())
+}
+
+fn paint(pen: Pen, chart: Chart) {
+  if session.phase == :finished {
+    paint_closing(pen, chart, session.game, session.traced)
+  } else {
+    paint_live(pen, chart, session.game, timetable.seconds(session.game.show.tick))
   }
 }
 

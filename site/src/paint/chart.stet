@@ -16,6 +16,11 @@ pub fn Chart.floor(self) -> F64 {
   @height - if @is_narrow() { 72.0 } else { 96.0 }
 }
 
+// This is the middle of the row that's beneath the names.
+pub fn Chart.tag_line(self) -> F64 {
+  @height - if @is_narrow() { 14.0 } else { 17.0 }
+}
+
 pub fn Chart.place_width(self) -> F64 { (@width - @left() * 1.25) / stage_width }
 
 pub fn Chart.x(self, places: F64) -> F64 { @left() + places * @place_width() }

@@ -8,28 +8,55 @@ import ./chart { Chart }
 import ./flags { flag_height, flag_width, patches }
 import ./votes { paint_clues }
 
+// This much of a place is left clear on each side of its bar.
+const gap = 0.03
+
 // The bar that has just won points is drawn last, so it passes in front of those that it overtakes.
 pub fn paint_columns(pen: Pen, chart: Chart, show: Show) {
   winner = show.board.awards.last()?.to
   for bar in all_bars(show).sorted_by(bar => bar.country == winner) {
     paint_bar(pen, chart, bar)
-    paint_total(pen, chart, bar, show.board.total(bar.country))
     paint_nameplate(pen, chart, bar)
-    if not show.is_over() { paint_clues(pen, chart, show, bar) }
+    if show.is_over() { continue }
+    paint_total(pen, chart, bar, show.board.total(bar.country))
+    paint_clues(pen, chart, show, bar)
   }
 }
 
-fn paint_bar(pen: Pen, chart: Chart, bar: Bar) {
-  gap = chart.place_width() * 0.03
-  (left, top) = (chart.x(bar.left) + gap, chart.y(bar.height))
-  (width, height) = (chart.place_width() - 2.0 * gap, chart.floor() - top)
-  pen.fill_style = bar.country.color
+// On the closing chart the totals go beneath the names, where the journey can't cover them.
+pub fn paint_final_totals(pen: Pen, chart: Chart, show: Show) {
+  for bar in all_bars(show) {
+    total = show.board.total(bar.country)
+    label(pen, "{total}", chart.x(bar.middle()), chart.tag_line(), 18.0, bar.country.color)
+  }
+}
+
+// These keep the standings readable, however much is drawn over them.
+pub fn paint_outlines(pen: Pen, chart: Chart, show: Show) {
+  pen.line_width = 3
+  for bar in all_bars(show) {
+    outline(pen, chart, bar)
+    pen.stroke_style = bar.country.color
+    pen.stroke()
+  }
+}
+
+fn outline(pen: Pen, chart: Chart, bar: Bar) {
+  (left, top) = (chart.x(bar.left + gap), chart.y(bar.height))
   pen.begin_path()
-  pen.round_rect(left, top, width, height, [5, 5, 0, 0])
+  pen.round_rect(left, top, bar_width(chart), chart.floor() - top, [5, 5, 0, 0])
+}
+
+fn bar_width(chart: Chart) -> F64 { chart.place_width() * (1.0 - 2.0 * gap) }
+
+fn paint_bar(pen: Pen, chart: Chart, bar: Bar) {
+  top = chart.y(bar.height)
+  outline(pen, chart, bar)
+  pen.fill_style = bar.country.color
   pen.fill()
 
   // The shadow starts below the total, which needs the bar's full color behind it.
-  shadow = pen.create_linear_gradient(0, top + 36.0, 0, top + max(height, 140.0))
+  shadow = pen.create_linear_gradient(0, top + 36.0, 0, max(chart.floor(), top + 140.0))
   shadow.add_color_stop(0, faded(ink, 0.0))
   shadow.add_color_stop(1, faded(ink, 0.55))
   pen.fill_style = shadow
@@ -37,7 +64,7 @@ fn paint_bar(pen: Pen, chart: Chart, bar: Bar) {
 
   // This strip shows where a bar is, even while it has no points.
   pen.fill_style = bar.country.color
-  pen.fill_rect(left, chart.floor(), width, 4)
+  pen.fill_rect(chart.x(bar.left + gap), chart.floor(), bar_width(chart), 4)
 }
 
 fn paint_total(pen: Pen, chart: Chart, bar: Bar, total: Int) {

@@ -59,13 +59,7 @@ const heart = "M0 12L-11 1A7 7 0 0 1 0-8 7 7 0 0 1 11 1z"
 pub fn paint_clues(pen: Pen, chart: Chart, show: Show, bar: Bar) {
   x = chart.x(bar.middle())
   if clues.tag(show, bar.country) is some(tag) {
-    placed(
-      pen,
-      x,
-      chart.height - if chart.is_narrow() { 14.0 } else { 17.0 },
-      1.0,
-      () => paint_tag(pen, chart, tag),
-    )
+    placed(pen, x, chart.tag_line(), 1.0, () => paint_tag(pen, chart, tag))
   }
 
   if reminder(show, bar.country) is some(points) {

@@ -19,3 +19,12 @@ pub fn Journey.twelves_ridden(self) -> Int { @rides.count(ride => ride.award.poi
 
 // This is the greatest height that the mascot reached, in points.
 pub fn Journey.peak(self) -> F64 { @path.map(spot => spot.y).max() else 0.0 }
+
+// This is the part of the journey that had been made by a tick.
+pub fn Journey.until(self, tick: Tick) -> Journey {
+  Journey {
+    path: @path.filter(spot => spot.tick <= tick),
+    catches: @catches.filter(spot => spot.tick <= tick),
+    rides: @rides.filter(ride => ride.tick <= tick),
+  }
+}

@@ -1,0 +1,92 @@
+// The closing chart, which traces the mascot's whole journey over the final standings.
+import browser
+import ../rules/bars { all_bars, tallest }
+import ../rules/game { Game }
+import ../rules/journey { Journey, Spot }
+import ../rules/mascot { Mascot }
+import ../rules/timetable { Tick, call_ticks, seconds, show_ticks }
+import ./backdrop { paint_arena, paint_floor, paint_grid }
+import ./brush { Pen, chalk, faded, gold, ink, placed, shape }
+import ./chart { Chart }
+import ./columns { paint_columns, paint_final_totals, paint_outlines }
+import ./sprites { paint_bouquet, paint_mascot }
+
+// The line is drawn in stretches of this many footprints, each in the color of its time.
+const stretch_size = 90
+
+pub fn closing_ceiling(game: Game) -> F64 {
+  max(game.journey.peak(), tallest(all_bars(game.show))) * 1.14
+}
+
+// The journey is drawn as far as the tick that's been `traced`.
+pub fn paint_closing(pen: Pen, chart: Chart, game: Game, traced: Tick) {
+  journey = game.journey.until(traced)
+  paint_arena(pen, chart, gold, seconds(traced) / 20.0)
+  paint_floor(pen, chart)
+  paint_columns(pen, chart, game.show)
+
+  // The bars are dimmed so that the line stands out against them.
+  pen.fill_style = faded(ink, 0.4)
+  pen.fill_rect(0, 0, chart.width, chart.floor())
+  paint_grid(pen, chart)
+  paint_path(pen, chart, journey.path)
+  paint_outlines(pen, chart, game.show)
+  paint_crown(pen, chart, game)
+  if traced < show_ticks {
+    stroke_path(
+      pen,
+      chart,
+      journey.path.filter(spot => spot.tick > traced - call_ticks / 3),
+      chalk,
+      3.5,
+    )
+  }
+
+  paint_catches(pen, chart, journey)
+  paint_final_totals(pen, chart, game.show)
+}
+
+// The line turns from blue, through pink, to gold as the night goes on.
+fn paint_path(pen: Pen, chart: Chart, path: [Spot]) {
+  for start in 0..path.size by stretch_size {
+    hue = 190 + 215 * path[start].tick / show_ticks
+    stretch = path[start..min(start + stretch_size + 1, path.size)]
+    stroke_path(pen, chart, stretch, "hsl({hue} 100% 74% / 0.8)", 1.3 * chart.sprite_scale())
+  }
+}
+
+fn stroke_path(pen: Pen, chart: Chart, path: [Spot], color: Str, width: F64) {
+  pen.stroke_style = color
+  pen.line_width = width
+  pen.line_join = :round
+  pen.begin_path()
+  for spot in path { pen.line_to(chart.x(spot.x), chart.y(spot.y)) }
+
+  pen.stroke()
+}
+
+// Each bouquet is drawn where it was caught, and the mascot where the line ends.
+fn paint_catches(pen: Pen, chart: Chart, journey: Journey) {
+  for spot in journey.catches {
+    placed(
+      pen,
+      chart.x(spot.x),
+      chart.y(spot.y),
+      0.55 * chart.sprite_scale(),
+      () => paint_bouquet(pen, spot.x),
+    )
+  }
+
+  end = journey.path.last() else return
+  paint_mascot(pen, chart, Mascot { x: end.x, y: end.y }, seconds(end.tick) / 20.0)
+}
+
+fn paint_crown(pen: Pen, chart: Chart, game: Game) {
+  placed(
+    pen,
+    chart.x(0.5),
+    chart.y(tallest(all_bars(game.show))) - 3.0,
+    chart.sprite_scale(),
+    () => { shape(pen, "M-17 0l-4-24 12 10 9-15 9 15 12-10-4 24z", gold) },
+  )
+}

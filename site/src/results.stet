@@ -1,0 +1,72 @@
+// What surrounds the closing chart: the player's figures, the standings, and a slider for the
+// trace.
+import extra/data_table
+import ./flag { Flag }
+import ./rules/bouquets { bouquet_count }
+import ./rules/contest { ballot_count }
+import ./rules/standings { Standing, billing, final_standings }
+import ./rules/timetable { Tick, call_at, show_ticks }
+import ./session
+
+pub view Results() {
+  live journey = session.game.journey
+
+  // The focus goes here and not to a button, or a last press of Space would start another game.
+  <hgroup class="verdict" tabindex="-1" autofocus>
+    <h2>{billing(session.game.score())}</h2>
+    <p>"You caught {session.game.score()} of {bouquet_count} bouquets."</p>
+  </hgroup>
+  <dl class="figures">
+    <div><dt>"Throws"</dt><dd>"{@journey.rides.size}"</dd></div>
+    <div><dt>"Twelves"</dt><dd>"{@journey.twelves_ridden()} of {ballot_count}"</dd></div>
+    <div><dt>"Highest"</dt><dd>"{@journey.peak().to_fixed(0)} pts"</dd></div>
+  </dl>
+  <div class="actions">
+    <button class="primary" on.click={session.start()}>"Play again"</button>
+  </div>
+  <Standings/>
+}
+
+view Standings() {
+  live standings = final_standings(session.game.show)
+  live columns = [
+    data_table.column("name", "Country", sortable: false, width: 132),
+    data_table.column("jury", "Jury", sortable: false, width: 48, numeric: true),
+    data_table.column("public", "Public", sortable: false, width: 48, numeric: true),
+    data_table.column("total", "Total", sortable: false, width: 48, numeric: true),
+  ]
+  live table = data_table.table(@standings, row => row.name, @columns, is_paged: false)
+
+  <h2>"{@standings[0].name} wins contest no. {session.seed}"</h2>
+  <data_table.Table table={@table} label="Final standings" cards={false} class="standings">
+    view cell(row, field) {
+      if field == "name" {
+        <span class="entrant">"{row.place} "<Flag country={row.country}/>{row.name}</span>
+      } else {
+        "{@table.cell_text(row, field)}"
+      }
+    }
+  </data_table.Table>
+}
+
+pub view Retrace() {
+  live call = call_at(session.traced)
+  live ballot = session.game.show.contest.ballots[@call]
+  live caught = session.game.journey.catches.count(spot => spot.tick <= session.traced)
+
+  <div class="retrace">
+    <label for="retrace">"Retrace your journey"</label>
+    <p>
+      "Call {@call + 1}, {@ballot.voter.title}'s {@ballot.round.title}: {@caught.with_noun("bouquet", "bouquets")} so far"
+    </p>
+    <input
+      id="retrace"
+      type="range"
+      min="0"
+      max={show_ticks}
+      step="24"
+      value={session.traced}
+      on.input={session.trace_to(value)}
+    />
+  </div>
+}

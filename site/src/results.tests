@@ -1,0 +1,59 @@
+import test_tabs { BrowserTab, css, wait }
+import ./helpers { color_on_chart, finish_show, hex }
+
+with test_tabs
+
+test "the results list the standings and the player's figures" {
+  set_time_limit(180s)
+  tab = finish_show()
+  expect tab.is_visible("Discovia wins contest no. 7")
+
+  // These were added up by hand from the sixteen ballots.
+  expect tab.texts(css("tbody tr")) == [
+    "1 Discovia 53 57 110",
+    "2 San Tremolo 31 33 64",
+    "3 Glitzerland 29 30 59",
+    "4 Marzipania 31 27 58",
+    "5 Kazoostan 34 23 57",
+    "6 Upper Yodel 22 26 48",
+    "7 Fjordania 21 21 42",
+    "8 Balladia 11 15 26",
+  ]
+
+  // She rode Marzipania's first twelve, and the six twelves and two eights that Discovia won while
+  // it led. The last of those threw her 77 points above a total of 109, less a little for rounding.
+  expect tab.texts(css(".verdict")) == ["Stagehand You caught 3 of 96 bouquets."]
+  expect tab.texts(css(".figures dd")) == ["9", "7 of 16", "185 pts"]
+
+  // A hop that comes too late doesn't sweep the results away.
+  tab.press("space")
+  tab.click("Play again")
+  expect tab.texts(css(".score")) == ["0 bouquets"] and tab.has_text(css(".caller"), "call 1 of 16")
+}
+
+test "the closing chart traces the journey over the standings, as far as the slider says" {
+  set_time_limit(180s)
+  tab = finish_show()
+  wait(8s)
+  ceiling = 185.3 * 1.14
+  expect tab.texts(css(".retrace p")) == ["Call 16, Fjordania's public: 3 bouquets so far"]
+  expect hex(color_on_chart(tab, 1.5, 64.0, ceiling)) == "#ff9a4d"
+  expect hex(color_on_chart(tab, 7.5, 26.0, ceiling)) == "#6f8bff"
+
+  // Her last throws went straight up the left edge, and her first went up at 4.2.
+  expect is_traced(tab, 0.15, 175.0, ceiling) and not is_traced(tab, 0.15, 195.0, ceiling)
+  expect is_traced(tab, 4.196, 85.0, ceiling) and not is_traced(tab, 5.0, 85.0, ceiling)
+  tab.type("Retrace your journey", "2400")
+  wait(1s)
+  expect tab.texts(css(".retrace p")) == ["Call 2, Fjordania's jury: 3 bouquets so far"]
+  expect is_traced(tab, 4.196, 85.0, ceiling) and not is_traced(tab, 0.15, 175.0, ceiling)
+  tab.type("Retrace your journey", "1152")
+  wait(1s)
+  expect tab.texts(css(".retrace p")) == ["Call 1, Balladia's jury: 0 bouquets so far"]
+  expect not is_traced(tab, 4.196, 85.0, ceiling)
+}
+
+// The line is thin, so this looks a pixel to each side too. Nothing else in the sky is as bright.
+fn is_traced(tab: BrowserTab, place: F64, points: F64, ceiling: F64) -> Bool {
+  [-0.009, 0.0, 0.009].any(aside => color_on_chart(tab, place + aside, points, ceiling).g > 110)
+}

@@ -1,0 +1,40 @@
+import test_tabs { css, wait }
+import ./helpers { color_on_chart, hex, start_show }
+import ./rules/countries { Country }
+
+with test_tabs
+
+test "each bar is painted at its place, in its color, and as tall as its total" {
+  set_time_limit(120s)
+  tab = start_show(frame_rate: 4)
+
+  // Two calls leave San Tremolo and Glitzerland tied, and San Tremolo got there first.
+  wait(24500ms)
+  tab.click("Pause")
+  wait(3s)
+  bars: List<(Country, F64)> = [
+    (:kazoostan, 15.0), (:marzipania, 12.0), (:discovia, 9.0), (:balladia, 8.0),
+    (:san_tremolo, 5.0), (:glitzerland, 5.0), (:upper_yodel, 3.0), (:fjordania, 1.0),
+  ]
+  for place, (country, total) in bars {
+    expect hex(color_on_chart(tab, F64(place) + 0.12, total - 0.4, 91.0)) == country.color
+    expect hex(color_on_chart(tab, F64(place) + 0.12, total + 0.4, 91.0)) != country.color
+  }
+}
+
+test "a twelve throws Douze through the bouquets, and they are counted" {
+  set_time_limit(120s)
+  tab = start_show(frame_rate: 10)
+
+  // The axis needs this long to settle after the rehearsal, and no award has landed yet.
+  wait(1500ms)
+
+  // The middle of the upper garland hangs 56 points above the leader, in its cream paper.
+  expect hex(color_on_chart(tab, 4.194, 55.0, 76.0)) == "#f3dfc1"
+  tab.point_at(css("canvas"), 520.0, 300.0)
+  tab.pointer_down()
+  wait(8s)
+  expect tab.texts(css(".score")) == ["0 bouquets"]
+  wait(1500ms)
+  expect tab.texts(css(".score")) == ["3 bouquets"]
+}
