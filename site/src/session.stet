@@ -3,7 +3,8 @@ import router
 import ./controls
 import ./rules/autopilot { autopilot }
 import ./rules/contest { Seed, max_seed }
-import ./rules/game { Game }
+import ./rules/game { Cue, Game }
+import ./rules/mascot { Controls }
 import ./rules/timetable { Tick, call_ticks, show_ticks, tick_seconds }
 
 const unrolling_ms = 8000.0
@@ -56,21 +57,22 @@ task pause_when_away {
   }
 }
 
-pub fn play(seconds: F64) {
-  if @phase is :paused | :finished { return }
+// Lets this much time pass, and returns what happened in it.
+pub fn play(seconds: F64) -> List<Cue> {
+  var cues = List<Cue>()
+  if @phase is :paused | :finished { return cues }
   @spare_seconds += seconds
   while @spare_seconds >= tick_seconds {
     @spare_seconds -= tick_seconds
-    pressed = if @phase == :playing {
-      controls.take_controls(@game.mascot)
-    } else {
-      autopilot(@game)
-    }
-
-    _ = @game.advance(pressed)
+    cues.append(@game.advance(next_controls()))
   }
 
   if @game.show.is_over() { close_show() }
+  cues
+}
+
+fn next_controls() -> Controls {
+  if @phase == :playing { controls.take_controls(@game.mascot) } else { autopilot(@game) }
 }
 
 fn close_show() {

@@ -5,6 +5,7 @@ import ./paint/brush { Pen }
 import ./paint/chart { Chart }
 import ./paint/closing { closing_ceiling, paint_closing }
 import ./paint/scene { live_ceiling, paint_live }
+import ./paint/sparkles { Sparkles }
 import ./rules/timetable
 import ./session
 
@@ -15,6 +16,7 @@ const longest_frame_ms = 250.0
 const zoom_rate = 3.0
 
 var ceiling = live_ceiling(session.game)
+var sparkles = Sparkles()
 
 live standings = session.game.show.board.rows.map(row => "{row.country.title} {row.total}")
 
@@ -49,11 +51,20 @@ fn animate(canvas: HTMLCanvasElement) {
     now = await Window.next_frame()
     seconds = min(now - last_frame, longest_frame_ms) / 1000.0
     last_frame = now
-    session.play(seconds)
+    play(seconds)
     zoom(seconds)
     paint(pen, fit(canvas, pen))
   }
 }
+
+fn play(seconds: F64) {
+  // A rehearsal is motion that nobody has asked for.
+  if session.phase == :rehearsing and wants_calm() { return }
+  @sparkles.advance(seconds)
+  for cue in session.play(seconds) { @sparkles.celebrate(cue, session.game) }
+}
+
+fn wants_calm() -> Bool { Window.matches_media("(prefers-reduced-motion: reduce)") }
 
 fn zoom(seconds: F64) {
   wanted = if session.phase == :finished {
@@ -68,8 +79,11 @@ fn zoom(seconds: F64) {
 fn paint(pen: Pen, chart: Chart) {
   if session.phase == :finished {
     paint_closing(pen, chart, session.game, session.traced)
+  } else if wants_calm() {
+    paint_live(pen, chart, session.game, 0.0)
   } else {
     paint_live(pen, chart, session.game, timetable.seconds(session.game.show.tick))
+    @sparkles.paint(pen, chart)
   }
 }
 

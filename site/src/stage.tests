@@ -1,5 +1,5 @@
-import test_tabs { css, wait }
-import ./helpers { color_on_chart, hex, start_show }
+import test_tabs { css, open_tab, wait }
+import ./helpers { color_on_chart, hex, standings, start_show }
 import ./rules/countries { Country }
 
 with test_tabs
@@ -37,4 +37,16 @@ test "a twelve throws Douze through the bouquets, and they are counted" {
   expect tab.texts(css(".score")) == ["0 bouquets"]
   wait(1500ms)
   expect tab.texts(css(".score")) == ["3 bouquets"]
+}
+
+test "the rehearsal stands still for someone who prefers less motion, but the show doesn't" {
+  tab = open_tab("/?contest=7")
+  tab.set_frame_rate(4)
+  tab.set_reduced_motion(true)
+  at_first = standings(tab)
+  wait(5s)
+  expect standings(tab) == at_first
+  tab.click("Start the show")
+  wait(2s)
+  expect standings(tab).starts_with("A bar chart: Fjordania 1,")
 }
