@@ -1,6 +1,7 @@
 // Riding the Scoreboard: a game that's played on a song contest's live bar chart.
 import icons { Icon }
 import widgets/dialog
+import widgets/toasts
 import ./call { Call }
 import ./controls
 import ./notebook { Notebook }
@@ -28,6 +29,7 @@ view Page() {
       }
     </aside>
     if session.phase == :paused { <PauseDialog/> }
+    <toasts.ToastList/>
   </main>
 }
 
@@ -66,6 +68,7 @@ view PauseDialog() {
     <div class="row">
       <button class="primary" autofocus on.click={session.resume()}>"Resume"</button>
       <button on.click={session.start()}>"Start over"</button>
+      <button on.click={session.rehearse()}>"Leave"</button>
     </div>
   </dialog.Dialog>
 }

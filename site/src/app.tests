@@ -49,3 +49,25 @@ test "starting over clears the board, and plays the same votes again" {
   wait(6s)
   expect standings(tab) == first_time
 }
+
+test "a new contest has its own number, which a reload keeps, and its own best" {
+  tab = open_tab("/?contest=7")
+  tab.store(:local, "records", `{"bests":[[7,1]]}`)
+  expect tab.is_visible("Your best here is 1 bouquet.")
+  tab.click("New contest")
+  number = tab.address().strip_prefix("/?contest=") else panic("the address names the contest")
+  tab.reload()
+  expect number != "7" and tab.is_visible("Contest no. {number}")
+  expect not tab.is_visible("Your best here is 1 bouquet.")
+}
+
+test "a show that's left halfway sets no record, and unreadable records don't stop the next" {
+  tab = start_show()
+  tab.click("Pause")
+  tab.click("Leave")
+  expect tab.is_focused("Start the show") and tab.stored(:local, "records") is none
+  tab.store(:local, "records", "nonsense")
+  tab.reload()
+  tab.click("Start the show")
+  expect standings(tab) == empty_board
+}

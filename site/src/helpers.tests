@@ -31,8 +31,9 @@ fn ride_first_twelve(tab: BrowserTab) {
 }
 
 // After that, Left is held to the end, which keeps her at the edge of whichever bar is leading.
-pub fn finish_show() -> BrowserTab {
+pub fn finish_show(records: Str? = none) -> BrowserTab {
   tab = start_show(frame_rate: 4)
+  tab.store(:local, "records", records)
   ride_first_twelve(tab)
   hold_key(tab, "left", 181s)
   tab

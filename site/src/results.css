@@ -1,6 +1,6 @@
 .verdict { outline: none }
 .verdict h2 { font-size: 1.9rem; font-style: italic; font-weight: 800; color: var(--gold) }
-.verdict p { color: var(--chalk) }
+.verdict p:first-of-type { color: var(--chalk) }
 
 .figures {
   display: flex;

@@ -7,6 +7,7 @@ import ./rules/contest { ballot_count }
 import ./rules/standings { Standing, billing, final_standings }
 import ./rules/timetable { Tick, call_at, show_ticks }
 import ./session
+import ./sharing
 
 pub view Results() {
   live journey = session.game.journey
@@ -15,6 +16,15 @@ pub view Results() {
   <hgroup class="verdict" tabindex="-1" autofocus>
     <h2>{billing(session.game.score())}</h2>
     <p>"You caught {session.game.score()} of {bouquet_count} bouquets."</p>
+    if session.earlier_best is some(best) {
+      <p class="muted">
+        if session.game.score() > best {
+          "That beats your best of {best}!"
+        } else {
+          "Your best here is {best}."
+        }
+      </p>
+    }
   </hgroup>
   <dl class="figures">
     <div><dt>"Throws"</dt><dd>"{@journey.rides.size}"</dd></div>
@@ -23,6 +33,9 @@ pub view Results() {
   </dl>
   <div class="actions">
     <button class="primary" on.click={session.start()}>"Play again"</button>
+    <button on.click={session.choose_new_contest()}>"New contest"</button>
+    <button on.click={sharing.save_picture(session.seed)}>"Save picture"</button>
+    <button on.click={sharing.copy_link(session.seed)}>"Copy link"</button>
   </div>
   <Standings/>
 }

@@ -35,7 +35,7 @@ test "the closing chart traces the journey over the standings, as far as the sli
   set_time_limit(180s)
   tab = finish_show()
   wait(8s)
-  ceiling = 185.3 * 1.14
+  ceiling = 185.3 * 1.2
   expect tab.texts(css(".retrace p")) == ["Call 16, Fjordania's public: 3 bouquets so far"]
   expect hex(color_on_chart(tab, 1.5, 64.0, ceiling)) == "#ff9a4d"
   expect hex(color_on_chart(tab, 7.5, 26.0, ceiling)) == "#6f8bff"

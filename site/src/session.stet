@@ -1,10 +1,12 @@
 // The state of the page: which contest is on, and how far its game has got.
 import router
+import storage
 import ./controls
 import ./rules/autopilot { autopilot }
 import ./rules/contest { Seed, max_seed }
 import ./rules/game { Cue, Game }
 import ./rules/mascot { Controls }
+import ./rules/records { Records }
 import ./rules/timetable { Tick, call_ticks, show_ticks, tick_seconds }
 
 const unrolling_ms = 8000.0
@@ -14,6 +16,12 @@ pub type Phase = rehearsing | playing | paused | finished
 pub var seed = seed_in_address() else seed_of_the_day()
 pub var phase = Phase.rehearsing
 pub var game = rehearsal(@seed)
+
+live records = storage.slot("records", Records())
+pub live best = @records.value.best(@seed)
+
+// This is what the player had to beat in the game that has just ended.
+pub var earlier_best: Int? = none
 
 // The closing chart draws the journey as far as this tick.
 pub var traced: Tick = 0
@@ -32,6 +40,18 @@ fn rehearsal(real_seed: Seed) -> Game {
   while practice.show.tick < call_ticks * 9 / 2 { _ = practice.advance(autopilot(practice)) }
 
   practice
+}
+
+pub fn choose_new_contest() {
+  // Counting on from this contest means that it can't be drawn again.
+  @seed = (@seed + Random.below(max_seed - 1)) % max_seed + 1
+  router.replace("?contest={@seed}")
+  rehearse()
+}
+
+pub fn rehearse() {
+  @game = rehearsal(@seed)
+  @phase = :rehearsing
 }
 
 pub fn start() {
@@ -76,12 +96,12 @@ fn next_controls() -> Controls {
 }
 
 fn close_show() {
-  if @phase == :rehearsing {
-    @game = rehearsal(@seed)
-  } else {
-    @phase = :finished
-    unroll_journey()
-  }
+  if @phase == :rehearsing { return rehearse() }
+  (contest, score) = (@seed, @game.score())
+  @earlier_best = @best
+  @records.change(it => it.enter(contest, score))
+  @phase = :finished
+  unroll_journey()
 }
 
 action unroll_journey() {

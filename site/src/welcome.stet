@@ -5,8 +5,14 @@ pub view StartBar() {
   <div class="start-bar">
     <div>
       <h2>"Contest no. {session.seed}"</h2>
-      <p class="muted">"Sixteen calls, about three minutes. That's only a rehearsal above."</p>
+      <p class="muted">
+        match session.best {
+          some(best) => "Your best here is {best.with_noun("bouquet", "bouquets")}."
+          none => "That's just a rehearsal. The show lasts about three minutes."
+        }
+      </p>
     </div>
+    <button on.click={session.choose_new_contest()}>"New contest"</button>
     <button class="primary" autofocus on.click={session.start()}>"Start the show"</button>
   </div>
 }

@@ -6,7 +6,7 @@ import ../rules/journey { Journey, Spot }
 import ../rules/mascot { Mascot }
 import ../rules/timetable { Tick, call_ticks, seconds, show_ticks }
 import ./backdrop { paint_arena, paint_floor, paint_grid }
-import ./brush { Pen, chalk, faded, gold, ink, placed, shape }
+import ./brush { Pen, chalk, faded, gold, ink, label, placed, shape }
 import ./chart { Chart }
 import ./columns { paint_columns, paint_final_totals, paint_outlines }
 import ./sprites { paint_bouquet, paint_mascot }
@@ -15,7 +15,7 @@ import ./sprites { paint_bouquet, paint_mascot }
 const stretch_size = 90
 
 pub fn closing_ceiling(game: Game) -> F64 {
-  max(game.journey.peak(), tallest(all_bars(game.show))) * 1.14
+  max(game.journey.peak(), tallest(all_bars(game.show))) * 1.2
 }
 
 // The journey is drawn as far as the tick that's been `traced`.
@@ -44,6 +44,16 @@ pub fn paint_closing(pen: Pen, chart: Chart, game: Game, traced: Tick) {
 
   paint_catches(pen, chart, journey)
   paint_final_totals(pen, chart, game.show)
+  title =
+    "Contest no. {game.show.contest.seed} · {journey.catches.size.with_noun("bouquet", "bouquets")}"
+  label(
+    pen,
+    title,
+    chart.width / 2.0,
+    22.0 * chart.sprite_scale(),
+    20.0 * chart.sprite_scale(),
+    chalk,
+  )
 }
 
 // The line turns from blue, through pink, to gold as the night goes on.
