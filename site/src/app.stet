@@ -7,11 +7,17 @@ import ./controls
 import ./notebook { Notebook }
 import ./results { Results, Retrace }
 import ./session
+import ./sound { SoundButton }
 import ./stage { Stage }
 import ./welcome { Instructions, StartBar }
 
 view Page() {
-  <main class="studio dark" on.keydown={press_key(event)} on.keyup={controls.release_key(event)}>
+  <main
+    class="studio dark"
+    on.keydown={press_key(event)}
+    on.keyup={controls.release_key(event)}
+    on.click={sound.wake()}
+  >
     <Header/>
     <div class="stage"><Stage/></div>
     <div class="caption">
@@ -54,6 +60,7 @@ view Header() {
         <Icon name={icons.pause}/>
       </button>
     }
+    <SoundButton/>
   </header>
 }
 

@@ -8,6 +8,8 @@ import ./paint/scene { live_ceiling, paint_live }
 import ./paint/sparkles { Sparkles }
 import ./rules/timetable
 import ./session
+import ./sound
+import ./tunes { tune_for }
 
 // A frame that takes longer than this slows the show down, so that nobody misses a vote.
 const longest_frame_ms = 250.0
@@ -61,7 +63,10 @@ fn play(seconds: F64) {
   // A rehearsal is motion that nobody has asked for.
   if session.phase == :rehearsing and wants_calm() { return }
   @sparkles.advance(seconds)
-  for cue in session.play(seconds) { @sparkles.celebrate(cue, session.game) }
+  for cue in session.play(seconds) {
+    @sparkles.celebrate(cue, session.game)
+    sound.play(tune_for(cue, session.game.score()))
+  }
 }
 
 fn wants_calm() -> Bool { Window.matches_media("(prefers-reduced-motion: reduce)") }
