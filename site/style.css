@@ -13,32 +13,59 @@
   --font-sans: system-ui, sans-serif;
 }
 
-body { background: var(--night) }
+html, body { background: var(--night) }
 
+/* The header and the caption have fixed heights, so the stage doesn't shift as their words change. */
 .studio {
+  --header-height: 3.5rem;
+  --caption-height: 5.5rem;
   display: grid;
-  grid-template: "header header" auto "stage panel" minmax(0, 1fr) "caption panel" auto / minmax(0, 1fr) 20rem;
+  grid-template:
+    "header header" var(--header-height)
+    "stage panel" minmax(0, 1fr)
+    "caption panel" var(--caption-height) / minmax(0, 1fr) 20rem;
   height: 100dvh;
+  outline: none;
   background: var(--night);
   color: var(--chalk);
 }
+
+.studio :is(h1, h2, p) { margin-block: 0 }
+.studio h2 { font-size: 1.15rem; font-weight: 700 }
+.studio .muted { color: var(--haze) }
+.studio :is(.caption, .panel, dialog) button:not(.primary) { border-color: #5b3fa8; background: var(--edge) }
 
 .studio > header {
   grid-area: header;
   display: flex;
   align-items: center;
-  gap: 0.75rem;
-  padding: 0.6rem 1rem;
+  gap: 0.5rem;
+  padding-inline: 1rem;
   border-bottom: 1px solid var(--edge);
 }
 
+.studio > header button { color: var(--chalk); background: none }
+
 h1 {
   margin-inline-end: auto;
-  font-size: 1.35rem;
+  font-size: clamp(0.95rem, 4vw, 1.35rem);
   font-style: italic;
   font-weight: 800;
+  line-height: 1.1;
   color: var(--gold);
 }
+
+.score {
+  display: flex;
+  align-items: center;
+  gap: 0.4rem;
+  font-size: clamp(0.95rem, 4vw, 1.15rem);
+  font-weight: 700;
+  font-variant-numeric: tabular-nums;
+  white-space: nowrap;
+}
+
+.score svg { color: #ff7eb6 }
 
 .stage { grid-area: stage; position: relative }
 
@@ -49,30 +76,12 @@ h1 {
   height: 100%;
 }
 
-.studio > header { min-height: 3.5rem }
-.studio :is(h1, h2, h3, p) { margin-block: 0 }
-.studio h2 { font-size: 1.15rem; font-weight: 700 }
-.studio .muted { color: var(--haze) }
-.stage canvas { touch-action: none; user-select: none }
+.playing canvas { touch-action: none; user-select: none; cursor: pointer }
 
-.score {
-  display: flex;
-  align-items: center;
-  gap: 0.4rem;
-  font-size: 1.15rem;
-  font-weight: 700;
-  font-variant-numeric: tabular-nums;
-  white-space: nowrap;
-}
-
-.score svg { color: #ff7eb6 }
-
-/* Its height is fixed, so that the stage doesn't shift as the words change. */
 .caption {
   grid-area: caption;
   display: grid;
   align-items: center;
-  height: 5.5rem;
   padding-inline: 1.25rem;
   border-top: 1px solid var(--edge);
   background: var(--panel);
@@ -89,7 +98,36 @@ h1 {
   background: var(--panel);
 }
 
-dialog { background: var(--panel); border-color: var(--edge); max-width: 24rem }
+.flag { flex: none; width: 1.7rem; border-radius: 2px }
+
+dialog { max-width: 24rem; border-color: var(--edge); background: var(--panel) }
 dialog .row { margin-top: 1rem }
 
-.flag { flex: none; width: 1.7rem; border-radius: 2px }
+/* In a small window the panel goes underneath, and it shows above the fold except during play. */
+@media (width < 68rem) {
+  .studio {
+    --stage-height: max(13rem, 50dvh);
+    grid-template:
+      "header" var(--header-height)
+      "stage" var(--stage-height)
+      "caption" var(--caption-height)
+      "panel" 1fr / minmax(0, 1fr);
+    height: auto;
+    min-height: 100dvh;
+  }
+
+  .studio:is(.playing, .paused) {
+    --stage-height: max(10rem, 100dvh - var(--header-height) - var(--caption-height));
+  }
+
+  .panel { border-inline-start: none; border-top: 1px solid var(--edge) }
+}
+
+@media (width < 40rem) {
+  .studio:not(.finished) { --caption-height: 8.25rem }
+  .caption { padding-inline: 0.75rem }
+}
+
+@media (height < 30rem) and (width >= 40rem) {
+  .studio { --header-height: 2.75rem; --caption-height: 4.25rem }
+}

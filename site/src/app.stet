@@ -13,10 +13,10 @@ import ./welcome { Instructions, StartBar }
 
 view Page() {
   <main
-    class="studio dark"
+    id="studio"
+    class="studio dark {session.phase.name}"
     on.keydown={press_key(event)}
     on.keyup={controls.release_key(event)}
-    on.click={sound.wake()}
   >
     <Header/>
     <div class="stage"><Stage/></div>
@@ -37,6 +37,14 @@ view Page() {
     if session.phase == :paused { <PauseDialog/> }
     <toasts.ToastList/>
   </main>
+}
+
+// On a phone, the buttons that lead from one phase to the next may be well below the stage.
+task show_stage {
+  restart on session.phase
+
+  await next_draw()
+  Window.scroll_to("studio")
 }
 
 fn press_key(event: KeyEvent) {

@@ -42,3 +42,34 @@
 @keyframes arrive {
   from { opacity: 0; translate: 1.5rem 0 }
 }
+
+/* Only a touch screen needs this, since a keyboard has its own key. */
+.hop {
+  display: none;
+  height: 3.3rem;
+  padding-inline: 1.5rem;
+  font-size: 1.1rem;
+  font-weight: 700;
+  touch-action: none;
+  user-select: none;
+}
+
+@media (any-pointer: coarse) {
+  .hop { display: block }
+}
+
+@media (width < 75rem) {
+  .caller p { font-size: 1rem }
+  .caller > :global(.flag) { width: 2.75rem }
+}
+
+@media (width < 40rem) {
+  .call { flex-wrap: wrap; gap: 0.4rem }
+  .caller p { font-size: 0.9rem }
+  .caller { flex-basis: 100%; height: 3.75rem; gap: 0.75rem }
+  .hop { flex: 1 }
+}
+
+@media (prefers-reduced-motion: reduce) {
+  .caller p { animation: none }
+}

@@ -1,4 +1,5 @@
 // The caption under the stage, which shows who's on the air and what they've awarded.
+import ./controls
 import ./flag { Flag }
 import ./rules/ballot { scale }
 import ./rules/clues
@@ -34,5 +35,7 @@ pub view Call() {
         </li>
       }
     </ol>
+    // A second finger makes no click, so this listens for the press itself.
+    <button class="hop primary" on.pointerdown={controls.hop()}>"Hop"</button>
   </div>
 }

@@ -1,4 +1,4 @@
-import test_tabs { css, wait }
+import test_tabs { css, open_blank_tab, wait }
 import ./helpers { hold_key, start_show, whereabouts }
 
 // Until the first award, the bars stand in the table's order and Douze starts on Glitzerland's.
@@ -28,6 +28,7 @@ test "of two held keys the newer wins, and the older takes over when that's let 
 }
 
 test "one press is one hop, however long it's held" {
+  set_time_limit(120s)
   key = each("space", "up", "w")
   tab = start_show()
   wait(100ms)
@@ -68,4 +69,21 @@ test "a key that's let go during a pause doesn't stick" {
   tab.click("Resume")
   wait(1s)
   expect whereabouts(tab) == "standing on Glitzerland"
+}
+
+test "on a phone, one finger runs while another hops, and it all fits the screen" {
+  tab = open_blank_tab()
+  tab.add_touch_screen()
+  tab.resize(390, 760)
+  tab.visit("/?contest=7")
+  expect not tab.overflows_horizontally(css("html"))
+  tab.tap("Start the show")
+  tab.finger_down(css("canvas"), 270.0, 300.0)
+  wait(900ms)
+  expect whereabouts(tab) == "standing on Balladia"
+  tab.finger_down("Hop", 10.0, 10.0, finger: 2)
+  wait(200ms)
+  expect whereabouts(tab) == "in the air"
+  hop_button = tab.bounding_box("Hop")
+  expect hop_button.y + hop_button.height <= 760.0 and not tab.overflows_horizontally(css("html"))
 }

@@ -18,6 +18,7 @@
 
 .standings { --border: var(--edge); flex: none; font-size: 0.8rem }
 .standings :global(table) { width: 100%; min-width: 0 }
+.standings :global(th) { font-size: 0.75rem }
 .standings :global(tr) { border-color: var(--edge) }
 .standings :global(td:last-child) { font-weight: 700 }
 .standings :global(:is(th, td)) { height: auto; padding: 0.3rem 0.2rem; background: none; border-color: var(--edge) }
@@ -43,7 +44,20 @@
   background: linear-gradient(to right in hsl longer hue, hsl(190 100% 74%), hsl(45 100% 74%)) center / 100% 6px no-repeat;
 }
 
-.retrace input::-webkit-slider-runnable-track { background: none }
+.retrace input::-webkit-slider-runnable-track { height: 6px; background: none }
 .retrace input::-moz-range-track { background: none }
 .retrace input::-moz-range-progress { background: none }
-.retrace input::-webkit-slider-thumb { border-image: none; box-shadow: none }
+
+.retrace input::-webkit-slider-thumb {
+  appearance: none;
+  width: 20px;
+  height: 20px;
+  margin-top: -7px;
+  border: 3px solid var(--panel);
+  border-radius: 50%;
+  background: var(--chalk);
+}
+
+@media (width < 40rem) {
+  .retrace p { flex-basis: 100%; font-size: 0.8rem }
+}

@@ -34,3 +34,18 @@
 
 .keys dt { color: var(--haze) }
 .keys dd { margin: 0 }
+.keys kbd { border-color: var(--haze); color: var(--chalk) }
+
+.by-touch { display: none }
+
+@media (pointer: coarse) {
+  .by-touch { display: block }
+  .keys { display: none }
+}
+
+@media (width < 40rem) {
+  .start-bar { flex-wrap: wrap; gap: 0.5rem }
+  .start-bar > div { flex-basis: 100% }
+  .start-bar p { font-size: 0.8rem }
+  .start-bar .primary { flex: 1; padding-block: 0.5rem }
+}

@@ -1,5 +1,11 @@
 // The opening screen, which surrounds a rehearsal.
 import ./session
+import ./sound
+
+fn start_with_sound() {
+  sound.wake()
+  session.start()
+}
 
 pub view StartBar() {
   <div class="start-bar">
@@ -8,12 +14,12 @@ pub view StartBar() {
       <p class="muted">
         match session.best {
           some(best) => "Your best here is {best.with_noun("bouquet", "bouquets")}."
-          none => "That's just a rehearsal. The show lasts about three minutes."
+          none => "That's just a rehearsal. The show lasts 3 minutes."
         }
       </p>
     </div>
     <button on.click={session.choose_new_contest()}>"New contest"</button>
-    <button class="primary" autofocus on.click={session.start()}>"Start the show"</button>
+    <button class="primary" autofocus on.click={start_with_sound()}>"Start the show"</button>
   </div>
 }
 
@@ -29,13 +35,14 @@ pub view Instructions() {
     </li>
     <li>
       <strong>"Learn who likes whom. "</strong>
-      "Five countries favor their neighbors, and three their faraway friends. Their greetings give them away, and each one votes twice."
+      "Five countries favor their neighbors, and three their faraway friends. Their greetings give them away, a green house marks the voter's neighbors, and everyone votes twice."
     </li>
     <li>
       <strong>"Hop just before they land. "</strong>
       "You'll go higher still. Then steer through the flowers."
     </li>
   </ol>
+  <p class="by-touch">"Hold a finger on the stage, and Douze runs to it."</p>
   <dl class="keys">
     <dt>"Run"</dt>
     <dd><kbd>"←"</kbd>" "<kbd>"→"</kbd>" or hold on the stage"</dd>

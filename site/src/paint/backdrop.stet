@@ -38,7 +38,7 @@ fn paint_spotlight(pen: Pen, chart: Chart, lamp: Int, light: Str, seconds: F64) 
 }
 
 pub fn paint_grid(pen: Pen, chart: Chart) {
-  size = if chart.is_narrow() { 10.0 } else { 12.0 }
+  size = if chart.is_small() { 10.0 } else { 12.0 }
   for points in 0..chart.ceiling.to_int_clamped() by chart.grid_step() {
     y = chart.y(F64(points))
     if y < size { break }

@@ -4,21 +4,21 @@ import ../rules/bars { stage_width }
 // The width and height are the canvas's, and the ceiling is the number of points at its top edge.
 pub data Chart { width: F64, height: F64, ceiling: F64 }
 
-pub fn Chart.is_narrow(self) -> Bool { @width < 700.0 }
+pub fn Chart.is_small(self) -> Bool { @width < 700.0 or @height < 380.0 }
 
 // The axis's labels go to the left of this.
 pub fn Chart.left(self) -> F64 {
-  if @is_narrow() { 26.0 } else { 48.0 }
+  if @is_small() { 26.0 } else { 48.0 }
 }
 
 // Flags and names go below this.
 pub fn Chart.floor(self) -> F64 {
-  @height - if @is_narrow() { 72.0 } else { 96.0 }
+  @height - if @is_small() { 72.0 } else { 96.0 }
 }
 
 // This is the middle of the row that's beneath the names.
 pub fn Chart.tag_line(self) -> F64 {
-  @height - if @is_narrow() { 14.0 } else { 17.0 }
+  @height - if @is_small() { 14.0 } else { 17.0 }
 }
 
 pub fn Chart.place_width(self) -> F64 { (@width - @left() * 1.25) / stage_width }

@@ -68,7 +68,7 @@ fn paint_bar(pen: Pen, chart: Chart, bar: Bar) {
 }
 
 fn paint_total(pen: Pen, chart: Chart, bar: Bar, total: Int) {
-  size = if chart.is_narrow() { 15.0 } else { 22.0 }
+  size = if chart.is_small() { 15.0 } else { 22.0 }
   (x, top) = (chart.x(bar.middle()), chart.y(bar.height))
   if chart.floor() - top >= size * 1.4 {
     label(pen, "{total}", x, top + size * 0.8, size, ink)
@@ -83,7 +83,7 @@ fn paint_nameplate(pen: Pen, chart: Chart, bar: Bar) {
   // A plate hides any that it passes, so two names never run together.
   pen.fill_style = boards
   pen.fill_rect(chart.x(bar.left), chart.floor() + 4.0, chart.place_width(), chart.height)
-  if chart.is_narrow() {
+  if chart.is_small() {
     paint_flag(pen, bar.country, x, chart.floor() + 21.0, 1.0)
     label(pen, bar.country.code, x, chart.floor() + 41.0, 11.0, chalk)
   } else {

@@ -63,7 +63,7 @@ pub fn paint_clues(pen: Pen, chart: Chart, show: Show, bar: Bar) {
   }
 
   if reminder(show, bar.country) is some(points) {
-    (across, down, scale) = if chart.is_narrow() { (11.0, 15.0, 0.85) } else { (35.0, 25.0, 1.2) }
+    (across, down, scale) = if chart.is_small() { (11.0, 15.0, 0.85) } else { (35.0, 25.0, 1.2) }
     placed(pen, x + across, chart.floor() + down, scale, () => {
       shape(pen, heart, if points == 12 { gold } else { chalk })
       label(pen, "{points}", 0.0, 0.0, 11.0, ink)
