@@ -71,3 +71,9 @@ test "a show that's left halfway sets no record, and unreadable records don't st
   tab.click("Start the show")
   expect standings(tab) == empty_board
 }
+
+test "clicking and typing at random breaks nothing" {
+  set_time_limit(180s)
+  tab = start_show(frame_rate: 4)
+  tab.run_random_steps(40)
+}

@@ -1,5 +1,6 @@
-import test_tabs { css, open_tab, wait }
+import test_tabs { BrowserTab, css, open_tab, wait }
 import ./helpers { color_on_chart, hex, standings, start_show }
+import ./paint/brush { boards, chalk, gold }
 import ./rules/countries { Country }
 
 with test_tabs
@@ -49,4 +50,40 @@ test "the rehearsal stands still for someone who prefers less motion, but the sh
   tab.click("Start the show")
   wait(2s)
   expect standings(tab).starts_with("A bar chart: Fjordania 1,")
+}
+
+test "the twelve waits above its voter, and then comes down on the bar that gets it" {
+  set_time_limit(120s)
+  tab = start_show(frame_rate: 10)
+
+  // Balladia is last by now, and Marzipania is fifth.
+  wait(8800ms)
+  expect has_coin_above(tab, 7) and not has_coin_above(tab, 4)
+  wait(700ms)
+  expect has_coin_above(tab, 4) and not has_coin_above(tab, 7)
+}
+
+// This looks beside the middle of the bar, since the coin's number is printed there.
+fn has_coin_above(tab: BrowserTab, place: Int) -> Bool {
+  heights = List.filled_by(14, i => 2.0 * F64(i + 1))
+  heights.any(points => hex(color_on_chart(tab, F64(place) + 0.66, points, 84.0)) == gold)
+}
+
+test "the tags and hearts are painted beneath the right bars" {
+  set_time_limit(180s)
+  tab = start_show(frame_rate: 4)
+
+  // Balladia's public is about to vote. The order is DIS, KAZ, MAR, GLI, TRE, YOD, FJO and BAL.
+  wait(109s)
+  (blank, green) = (boards, "#8ff0b4")
+  expect colors_beneath(tab, 0.0, 71.0) == [green, blank, green, blank, green, blank, blank, chalk]
+  expect colors_beneath(tab, 35.0, 34.0) == [chalk, blank, gold, blank, blank, blank, blank, blank]
+}
+
+// Reads one pixel for each bar, this far to the right of its middle and below the floor.
+fn colors_beneath(tab: BrowserTab, right: F64, down: F64) -> List<Text> {
+  floor = tab.bounding_box(css("canvas")).height - 96.0
+  List.filled_by(8, place => {
+    hex(tab.color_at(css("canvas"), 48.0 + (F64(place) + 0.5) * 112.5 + right, floor + down))
+  })
 }
