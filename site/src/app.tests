@@ -77,3 +77,13 @@ test "clicking and typing at random breaks nothing" {
   tab = start_show(frame_rate: 4)
   tab.run_random_steps(40)
 }
+
+test "on a phone, the stage comes back into view when the show starts" {
+  tab = open_tab("/?contest=7")
+  tab.resize(390, 700)
+  tab.scroll_by(css(".start-bar"), 0.0, 300.0)
+  expect tab.bounding_box(css("canvas")).y < 0.0
+  tab.click("Start the show")
+  wait(500ms)
+  expect tab.bounding_box(css("canvas")).y > 0.0
+}

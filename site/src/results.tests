@@ -43,6 +43,9 @@ test "the closing chart traces the journey over the standings, as far as the sli
   // Her last throws went straight up the left edge, and her first went up at 4.2.
   expect is_traced(tab, 0.15, 175.0, ceiling) and not is_traced(tab, 0.15, 195.0, ceiling)
   expect is_traced(tab, 4.196, 85.0, ceiling) and not is_traced(tab, 5.0, 85.0, ceiling)
+
+  // The highest bouquet that she caught hung beside that line, 63 points above a leader with 12.
+  expect is_traced(tab, 4.454, 73.5, ceiling)
   tab.type("Retrace your journey", "2400")
   wait(1s)
   expect tab.texts(css(".retrace p")) == ["Call 2, Fjordania's jury: 3 bouquets so far"]
@@ -50,7 +53,7 @@ test "the closing chart traces the journey over the standings, as far as the sli
   tab.type("Retrace your journey", "1152")
   wait(1s)
   expect tab.texts(css(".retrace p")) == ["Call 1, Balladia's jury: 0 bouquets so far"]
-  expect not is_traced(tab, 4.196, 85.0, ceiling)
+  expect not is_traced(tab, 4.196, 85.0, ceiling) and not is_traced(tab, 4.454, 73.5, ceiling)
 }
 
 // The line is thin, so this looks a pixel to each side too. Nothing else in the sky is as bright.

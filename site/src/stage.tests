@@ -32,6 +32,9 @@ test "a twelve throws Douze through the bouquets, and they are counted" {
 
   // The middle of the upper garland hangs 56 points above the leader, in its cream paper.
   expect hex(color_on_chart(tab, 4.194, 55.0, 76.0)) == "#f3dfc1"
+
+  // Douze's yellow head is just above the floor, in the middle of the fourth place.
+  expect hex(color_on_chart(tab, 3.5, 4.2, 76.0)) == "#ffe14a"
   tab.point_at(css("canvas"), 520.0, 300.0)
   tab.pointer_down()
   wait(8s)
