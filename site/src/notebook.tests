@@ -1,5 +1,7 @@
 import test_tabs { css, wait }
 import ./helpers { start_show }
+import ./paint/atlas { capital }
+import ./rules/countries { Country }
 
 with test_tabs
 
@@ -19,6 +21,9 @@ test "the map follows the voter, and draws only the awards that have landed" {
   wait(3400ms)
   expect tab.is_visible("Balladia borders Marzipania, San Tremolo and Discovia.")
   expect tab.count(css(".land.lit")) == 4 and tab.count(css(".route")) == 2
+  ends = [Country.balladia, :kazoostan].map(country => "{capital(country).0} {capital(country).1}")
+  thickest = tab.attribute(css(".route[stroke-width='2']"), "d") else ""
+  expect thickest.starts_with("M{ends[0]}Q") and thickest.ends_with(" {ends[1]}")
   wait(9400ms)
   expect tab.is_visible("Fjordania borders Marzipania and San Tremolo.")
   expect tab.texts(css(".capital.voter")) == ["FJO"] and tab.count(css(".route")) == 0
