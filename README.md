@@ -25,16 +25,17 @@ It's written in Stet, and needs Node 22.15 or later. Stet's pages are experiment
 
 These are proved, for every seed and whatever the player does.
 
-- **Each bar equals the whole points awarded to it.** Its total is the sum of its awards, and every award on the ballots lands once, at its time. A bar takes a fifth of a second to leap, and is then exactly as tall as its total.
+- **Each bar equals the whole points awarded to it.** Its total is the sum of its awards, and every award on the ballots lands once, in order. When a bar has finished leaping, it's exactly as tall as its total.
 - **No country votes for itself,** or names another twice on one ballot.
 - **Votes follow the friendships.** A voter never passes over a country for one that it likes clearly less, though a small whim can settle a close call. Its twelve goes to a neighbor just when it favors its neighbors.
 - **The mascot changes no vote.** Each tick leaves the show just as it would be with no mascot.
-- **Bars sort by total, and tied countries keep their earlier order,** which is their order before the latest award. Nobody is overtaken by a country that didn't get that award. The bars have slid to their places a second after it lands.
+- **Bars sort by total, and tied countries keep their earlier order,** which is their order before the latest award. Nobody is overtaken by a country that didn't get that award. When the bars have finished sliding, they stand in that order.
 - Entering a score in the records never lowers a best, or changes another contest's.
 
 These are only tested.
 
 - A seed gives the same friendships and votes every time, and every country votes once in each round.
+- The bars move smoothly, and finish before the next award lands.
 - Running, climbing, riding, throwing and catching, and that the journey has no gaps.
 - The greetings, tags, map and notebook are true, and the notebook gives nothing away early.
 - It pays to learn who favors their neighbors. Over four contests, a simulated player who knows catches at least a quarter more than one who doesn't.

@@ -15,7 +15,12 @@ pub type Show {
 }
   // The board holds the contest's own awards, in order.
   claim @board.awards.size <= award_count
-  claim every number, award in @board.awards { award == nth_award(@contest, number) }
+  claim every call, ballot in @contest.ballots {
+    every i, award in ballot.awards {
+      number = call * scale.size + i
+      if number < @board.awards.size { @board.awards[number] == award }
+    }
+  }
   // It holds just those whose time has come, so none is early, late or lost.
   claim every number in 0..award_count {
     (number < @board.awards.size) == (landing_tick(number) <= @tick)
