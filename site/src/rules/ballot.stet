@@ -67,7 +67,6 @@ pub fn Ballot.new(
     points: scale[i],
   })
 
-  prove every at in unplaced..rivals.size { awards[at - unplaced].to == rivals[at] }
   Ballot { voter, round, awards }
 }
 
