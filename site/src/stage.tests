@@ -23,6 +23,20 @@ test "each bar is painted at its place, in its color, and as tall as its total" 
   }
 }
 
+test "two bars are painted on their way past each other, with Douze on hers" {
+  set_time_limit(120s)
+  tab = start_show(frame_rate: 20)
+
+  // At 2.8 seconds Kazoostan gets 3 points. It slides from last place to first between 3 and 3.8
+  // seconds, and pushes Glitzerland, where Douze stands, from fourth to fifth.
+  wait(3400ms)
+  is_kazoostan = [3.45, 3.55, 4.45, 4.55].map(
+    place => hex(color_on_chart(tab, place, 2.7, 78.8)) == Country.kazoostan.color
+  )
+  expect is_kazoostan == [false, true, true, false]
+  expect hex(color_on_chart(tab, 4.0, 4.4, 78.8)) == "#ffe14a"
+}
+
 test "a twelve throws Douze through the bouquets, and they are counted" {
   set_time_limit(120s)
   tab = start_show(frame_rate: 10)

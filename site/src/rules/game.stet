@@ -1,11 +1,12 @@
 // A game is a show, and a mascot that rides it.
-import ./bars { all_bars, bar_of }
+import ./bars { all_bars, bar_of, stage_width }
 import ./bouquets { Bouquet, hang_bouquets, rigging_height }
 import ./contest { Contest, Seed }
 import ./journey { Journey, Ride, Spot }
-import ./mascot { Controls, Launch, Mascot }
+import ./mascot { Controls, Launch, Mascot, edge_margin }
 import ./scoreboard { Award }
 import ./show { Show }
+import ./timetable { tick_seconds }
 
 const starting_x = 3.5
 
@@ -43,6 +44,15 @@ spec fn unattended(show: Show) -> Show {
 pub fn Game.advance(edit self, controls: Controls) -> List<Cue> {
   // The show goes on just as it would with no mascot, wherever that stands and whatever is pressed.
   claim identical(@show, unattended(old @show))
+
+  // Changes of rank are moving platforms. The mascot goes as far as its bar does, plus what it
+  // runs.
+  claim if not old @show.is_over()
+      and old @mascot.motion is :standing(country) | :climbing(country) {
+    slid = bar_of(@show, country).left - bar_of(old @show, country).left
+    moved_to = old @mascot.x + slid + @mascot.speed * tick_seconds
+    identical(@mascot.x, moved_to.clamp(edge_margin, stage_width - edge_margin))
+  }
 
   var cues = List<Cue>()
   if @show.is_over() { return cues }

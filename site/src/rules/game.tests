@@ -73,3 +73,24 @@ test "the journey runs without a gap from the first tick to the last, and then s
   expect game.journey.path.map(spot => Int(spot.tick)) == List.filled_by(5761, i => i * 4)
   expect game.journey.path.last() == Spot { tick: 23_040, x: game.mascot.x, y: game.mascot.y }
 }
+
+// In contest 7, the fifth call begins with Marzipania second and Kazoostan third, both on 20. Its
+// one point goes to Kazoostan at 49.6 seconds, and they have traded places a second later.
+test "a bar carries its rider, whether it overtakes or is overtaken" {
+  (country, from, to, height) =
+    each((Country.kazoostan, 2.5, 1.5, 21.0), (Country.marzipania, 1.5, 2.5, 20.0))
+  var game = Game(7)
+  while game.show.tick < 49 * 120 {
+    _ = game.advance(Controls { heading: game.mascot.heading_toward(from) })
+  }
+
+  expect game.mascot.x.is_near(from, 1e-6)
+  while game.show.tick < 6072 {
+    _ = game.advance(Controls {})
+    bar = bar_of(game.show, country)
+    expect game.mascot.motion == :standing(country)
+    expect game.mascot.x.is_near(bar.middle(), 1e-6) and game.mascot.y == bar.height
+  }
+
+  expect game.mascot.x.is_near(to, 1e-6) and game.mascot.y == height
+}

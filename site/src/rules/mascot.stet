@@ -4,7 +4,7 @@ import ./countries { Country }
 import ./scoreboard { Points }
 import ./timetable { tick_seconds }
 
-const edge_margin = 0.15
+pub const edge_margin = 0.15
 const run_speed = 3.4
 const run_acceleration = 30.0
 const climb_speed = 75.0
