@@ -5,11 +5,14 @@ import widgets/toasts
 import ./call { Call }
 import ./controls
 import ./notebook { Notebook }
+import ./paint/brush { CanvasLettering, Lettering }
 import ./results { Results, Retrace }
 import ./session
 import ./sound { SoundButton }
 import ./stage { Stage }
 import ./welcome { Instructions, StartBar }
+
+with Lettering = CanvasLettering {}
 
 view Page() {
   <main

@@ -21,6 +21,10 @@ test "each bar is painted at its place, in its color, and as tall as its total" 
     expect hex(color_on_chart(tab, F64(place) + 0.12, total - 0.4, 91.0)) == country.color
     expect hex(color_on_chart(tab, F64(place) + 0.12, total + 0.4, 91.0)) != country.color
   }
+
+  // lettering.tests reads the totals, and this sees that one leaves dark ink on the leader's bar.
+  across_total = List.filled_by(30, i => color_on_chart(tab, 0.37 + 0.009 * F64(i), 12.2, 91.0))
+  expect across_total.any(color => color.g < 60) and across_total.any(color => color.g > 200)
 }
 
 test "two bars are painted on their way past each other, with Douze on hers" {

@@ -41,13 +41,24 @@ pub fn shape(pen: Pen, path: Str, color: Str) {
   pen.fill(Path2D(path))
 }
 
+// Words and numbers reach the canvas through this port, so that a test can read them.
+pub port Lettering {
+  write(pen: Pen, text: Str, x: F64, y: F64)
+}
+
+pub data CanvasLettering {}
+
+pub CanvasLettering is Lettering {
+  fn write(self, pen: Pen, text: Str, x: F64, y: F64) { pen.fill_text(text, x, y) }
+}
+
 // Writes bold text that's centered on the point.
 pub fn label(pen: Pen, text: Str, x: F64, y: F64, size: F64, color: Str) {
   pen.font = "700 {size.to_fixed(1)}px system-ui, sans-serif"
   pen.text_align = :center
   pen.text_baseline = :middle
   pen.fill_style = color
-  pen.fill_text(text, x, y)
+  Lettering.write(pen, text, x, y)
 }
 
 // Draws around a new origin and at a new scale, and then puts the pen back as it was.

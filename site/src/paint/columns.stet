@@ -1,7 +1,8 @@
 // The bars, with their totals, and the flags and names that travel beneath them.
 import browser
-import ../rules/bars { Bar, all_bars }
+import ../rules/bars { Bar, all_bars, bar_of }
 import ../rules/countries { Country }
+import ../rules/scoreboard { Row }
 import ../rules/show { Show }
 import ./brush { Pen, boards, chalk, faded, ink, label, placed, shape }
 import ./chart { Chart }
@@ -13,6 +14,12 @@ const gap = 0.03
 
 // The bar that has just won points is drawn last, so it passes in front of those that it overtakes.
 pub fn paint_columns(pen: Pen, chart: Chart, show: Show) {
+  // A bar is painted where the rules have it, and is only ever given its own total.
+  claim before paint_bar(_, _, bar) { identical(bar, bar_of(show, bar.country)) }
+  claim before paint_total(_, _, bar, total) {
+    identical(bar, bar_of(show, bar.country)) and total == show.board.total(bar.country)
+  }
+
   winner = show.board.awards.last()?.to
   for bar in all_bars(show).sorted_by(bar => bar.country == winner) {
     paint_bar(pen, chart, bar)
@@ -25,10 +32,23 @@ pub fn paint_columns(pen: Pen, chart: Chart, show: Show) {
 
 // On the closing chart the totals go beneath the names, where the journey can't cover them.
 pub fn paint_final_totals(pen: Pen, chart: Chart, show: Show) {
+  // Each number is the total of the bar that it's beneath, and none is left out.
+  claim before label(_, text, x) {
+    any row in show.board.rows { is_total_of(row, text, x, chart, show) }
+  }
+
+  claim every row in show.board.rows {
+    any label(_, text, x) returned _ { is_total_of(row, text, x, chart, show) }
+  }
+
   for bar in all_bars(show) {
     total = show.board.total(bar.country)
     label(pen, "{total}", chart.x(bar.middle()), chart.tag_line(), 18.0, bar.country.color)
   }
+}
+
+spec fn is_total_of(row: Row, text: Str, x: F64, chart: Chart, show: Show) -> Bool {
+  text == "{row.total}" and identical(x, chart.x(bar_of(show, row.country).middle()))
 }
 
 // These keep the standings readable, however much is drawn over them.
@@ -68,6 +88,9 @@ fn paint_bar(pen: Pen, chart: Chart, bar: Bar) {
 }
 
 fn paint_total(pen: Pen, chart: Chart, bar: Bar, total: Int) {
+  claim label.calls.size == 1
+  claim before label(_, text, x) { text == "{total}" and identical(x, chart.x(bar.middle())) }
+
   size = if chart.is_small() { 15.0 } else { 22.0 }
   (x, top) = (chart.x(bar.middle()), chart.y(bar.height))
   if chart.floor() - top >= size * 1.4 {

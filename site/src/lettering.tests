@@ -1,0 +1,127 @@
+// These read the words and numbers that the page paints on its canvas.
+import test_tabs { BrowserTab, open_tab, wait }
+import ./helpers { start_show }
+import ./paint/brush { Lettering, Pen }
+import ./rules/countries { Country }
+
+with test_tabs, Lettering = InvisibleInk {}
+
+type InvisibleInk {}
+
+InvisibleInk is Lettering {
+  fn write(self, _pen: Pen, _text: Str, _x: F64, _y: F64) {}
+}
+
+data Writing { text: Text, x: F64, y: F64 }
+
+fn written_since(start: Size) -> List<Writing> {
+  Lettering.write.calls[start..].map(call => Writing {
+    text: call.args.text,
+    x: call.args.x,
+    y: call.args.y,
+  })
+}
+
+// A wait may cover several frames, so this stops where the first thing is written again.
+fn read_frame() -> List<Writing> {
+  start = Lettering.write.calls.size
+  wait(250ms)
+  written = written_since(start)
+  repeat = written[1..].find_where(it => it.text == written[0].text and it.x == written[0].x)
+  written[..1 + (repeat else written.size - 1)]
+}
+
+fn in_order(frame: [Writing]) -> Text { frame.map(it => it.text).join(" ") }
+
+// Gives what's written at the middle of each place, from the left.
+fn columns(frame: [Writing], left: F64, place_width: F64) -> List<Text> {
+  List.filled_by(8, place => {
+    in_order(frame.filter(it => it.x.is_near(left + (F64(place) + 0.5) * place_width, 0.01)))
+  })
+}
+
+test "the first call's names, totals, tags, coin and axis read true" {
+  set_time_limit(120s)
+  _ = start_show(frame_rate: 4)
+  wait(5750ms)
+  frame = read_frame()
+  expect columns(frame, 48.0, 112.5) == [
+    "San Tremolo 5", "Kazoostan 3", "Fjordania 1", "Marzipania 0", "Upper Yodel 0", "Glitzerland 0",
+    "Balladia 0", "Discovia 0",
+  ]
+
+  // Each tag follows its own bar's name and total. The last number is on the coin.
+  expect in_order(frame.filter(it => it.x != 24.0))
+    == "Kazoostan 3 +3 Fjordania 1 +1 Marzipania 0 neighbor Upper Yodel 0 Glitzerland 0 Balladia 0 voting Discovia 0 neighbor San Tremolo 5 +5 8"
+
+  // The axis has 81 points in its 560 pixels.
+  axis = frame.filter(it => it.x == 24.0)
+  expect in_order(axis) == "10 20 30 40 50 60 70"
+  for i, mark in axis {
+    expect mark.y.is_near(560.0 * (1.0 - 10.0 * F64(i + 1) / 81.0), 2.0)
+  }
+}
+
+// These are contest 7's ballots. Each names the countries that get 1, 3, 5, 8 and 12 points.
+const ballots = """
+  FJO KAZ TRE DIS MAR   DIS YOD GLI BAL KAZ   TRE FJO MAR GLI DIS   FJO MAR KAZ YOD DIS
+  KAZ BAL YOD FJO TRE   TRE YOD MAR GLI DIS   KAZ GLI MAR FJO TRE   MAR YOD GLI DIS KAZ
+  MAR GLI YOD KAZ DIS   FJO KAZ TRE DIS MAR   KAZ GLI MAR FJO TRE   MAR FJO KAZ YOD DIS
+  KAZ BAL YOD FJO TRE   FJO TRE MAR GLI DIS   TRE MAR YOD GLI DIS   DIS YOD KAZ GLI BAL
+  """
+
+// Gives every country's total before the first award, and after each one.
+fn running_totals() -> List<List<Text>> {
+  var totals = Map.of(Country.all, country => (Text(country.code), 0)), boards = List<List<Text>>()
+  boards.push(totals.map((code, total) => "{code} {total}").sorted())
+  for i, code in ballots.words().list() {
+    totals.get_or_insert(code, 0) += [1, 3, 5, 8, 12][i % 5]
+    boards.push(totals.map((name, total) => "{name} {total}").sorted())
+  }
+
+  boards
+}
+
+// A bar's total is written just after its code, and in line with it. Repeated frames are left out.
+fn painted_totals(written: [Writing]) -> List<List<Text>> {
+  var bars = List<Text>(), boards = List<List<Text>>()
+  for i in 1..written.size {
+    (name, total) = (written[i - 1], written[i])
+    if name.x == total.x and Country.all.any(country => country.code == name.text) {
+      bars.push("{name.text} {total.text}")
+    }
+  }
+
+  for frame in bars.chunks(8) {
+    if boards.last() != frame.sorted() { boards.push(frame.sorted()) }
+  }
+
+  boards
+}
+
+// Each thing that's written is a round trip to the browser, and a small screen has the fewest.
+fn start_on_small_screen() -> BrowserTab {
+  tab = open_tab("/?contest=7")
+  tab.resize(390, 400)
+  tab.set_frame_rate(4)
+  tab.click("Start the show")
+  tab
+}
+
+test "every frame of a show has each bar's own total, and so does the closing chart" {
+  set_time_limit(10m)
+  tab = start_on_small_screen()
+  start = Lettering.write.calls.size
+
+  // Balladia's public is about to vote, so hearts recall its jury's 8 and 12. The coin has a 1.
+  wait(108750ms)
+  expect in_order(read_frame().filter(it => it.x != 13.0))
+    == "KAZ 42 MAR 32 12 GLI 32 TRE 31 YOD 27 FJO 21 BAL 11 DIS 65 8 1"
+  wait(84s)
+  expect painted_totals(written_since(start)) == running_totals()
+  tab.type("Retrace your journey", "23040")
+  closing = read_frame()
+  expect columns(closing, 26.0, 44.6875)
+    == ["DIS 110", "TRE 64", "GLI 59", "MAR 58", "KAZ 57", "YOD 48", "FJO 42", "BAL 26"]
+  expect closing.last()?.text == "Contest no. 7 · 0 bouquets"
+}
