@@ -1,5 +1,9 @@
 import test_tabs { BrowserTab, css, wait }
-import ./helpers { color_on_chart, finish_show, hex }
+import ./helpers { color_on_chart, finish_show, hex, hold_key, start_show }
+import ./rules/game { Game }
+import ./rules/journey { Journey, Spot }
+import ./rules/mascot { Controls }
+import ./rules/timetable { show_ticks }
 
 with test_tabs
 
@@ -59,4 +63,61 @@ test "the closing chart traces the journey over the standings, as far as the sli
 // The line is thin, so this looks a pixel to each side too. Nothing else in the sky is as bright.
 fn is_traced(tab: BrowserTab, place: F64, points: F64, ceiling: F64) -> Bool {
   [-0.009, 0.0, 0.009].any(aside => color_on_chart(tab, place + aside, points, ceiling).g > 110)
+}
+
+// Douze runs right and left by turns, for two seconds each, and hops as she turns. Few parts of
+// that journey lie on top of each other, so a gap in its line would show.
+const turn_ticks = 240
+
+fn zigzag_journey() -> Journey {
+  var game = Game(7)
+  while not game.show.is_over() {
+    heading = if game.show.tick / turn_ticks % 2 == 0 { 1.0 } else { -1.0 }
+    _ = game.advance(Controls { heading, hop: game.show.tick % turn_ticks == 0 })
+  }
+
+  game.journey
+}
+
+fn zigzag_through_show() -> BrowserTab {
+  tab = start_show(frame_rate: 4)
+  for turn in 0..show_ticks / turn_ticks {
+    tab.press("space")
+    hold_key(tab, if turn % 2 == 0 { "right" } else { "left" }, 2s)
+  }
+
+  tab
+}
+
+test "every step of a winding journey is on the closing chart, and none before its time" {
+  set_time_limit(300s)
+  (journey, tab) = (zigzag_journey(), zigzag_through_show())
+  wait(9s)
+  expect tab.has_text(css(".verdict"), "You caught {journey.catches.size} of")
+  expect tab.texts(css(".figures dd"))[0] == "{journey.rides.size}"
+  ceiling = 1.2 * max(journey.peak(), 110.0)
+  steps = List.filled_by(journey.path.size - 1, i => {
+    (from, to) = (journey.path[i], journey.path[i + 1])
+    Spot { tick: to.tick, x: (from.x + to.x) / 2.0, y: (from.y + to.y) / 2.0 }
+  })
+
+  // Douze is drawn over the end of the line, and her outline is dark.
+  end = journey.path[journey.path.size - 1]
+  uncovered = steps.filter(step => (step.x - end.x).abs() > 0.15 or not 0.0 < step.y - end.y < 9.0)
+  expect uncovered.filter(step => not is_lit(tab, step, ceiling)) == []
+
+  // After four calls, she had never been in this part of the sky, which is clear of the bars.
+  tab.type("Retrace your journey", "5760")
+  wait(1s)
+  late = steps.filter(step => step.x > 1.1 and step.y > 70.0)
+  expect late.size > 20 and late.count(step => is_lit(tab, step, ceiling)) == 0
+}
+
+// The line is thin, so this looks a pixel each way too. The sky and the bars' bodies are darker.
+fn is_lit(tab: BrowserTab, spot: Spot, ceiling: F64) -> Bool {
+  (x, y) = (48.0 + spot.x * 112.5, 560.0 * (1.0 - spot.y / ceiling))
+  [(0.0, 0.0), (-1.0, 0.0), (1.0, 0.0), (0.0, -1.0), (0.0, 1.0)].any(((across, down)) => {
+    color = tab.color_at(css("canvas"), x + across, y + down)
+    max(color.r, max(color.g, color.b)) > 150
+  })
 }

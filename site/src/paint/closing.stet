@@ -20,6 +20,11 @@ pub fn closing_ceiling(game: Game) -> F64 {
 
 // The journey is drawn as far as the tick that's been `traced`.
 pub fn paint_closing(pen: Pen, chart: Chart, game: Game, traced: Tick) {
+  // At the end of the slider, the line is the whole journey.
+  claim any paint_path(_, _, path) returned _ {
+    if traced == show_ticks { identical(path, game.journey.path[..]) }
+  }
+
   journey = game.journey.until(traced)
   paint_arena(pen, chart, gold, seconds(traced) / 20.0)
   paint_floor(pen, chart)
@@ -58,10 +63,23 @@ pub fn paint_closing(pen: Pen, chart: Chart, game: Game, traced: Tick) {
 
 // The line turns from blue, through pink, to gold as the night goes on.
 fn paint_path(pen: Pen, chart: Chart, path: [Spot]) {
+  // No step from one footprint to the next is left out.
+  claim every i in 1..path.size { is_stroked(path[i - 1], path[i]) }
+
   for start in 0..path.size by stretch_size {
+    invariant every i in 1..min(start + 1, path.size) { is_stroked(path[i - 1], path[i]) }
+
     hue = 190 + 215 * path[start].tick / show_ticks
     stretch = path[start..min(start + stretch_size + 1, path.size)]
     stroke_path(pen, chart, stretch, "hsl({hue} 100% 74% / 0.8)", 1.3 * chart.sprite_scale())
+  }
+}
+
+spec fn is_stroked(from: Spot, to: Spot) -> Bool {
+  any stroke_path(_, _, stretch) returned _ {
+    any i in 1..stretch.size {
+      identical(stretch[i - 1], from) and identical(stretch[i], to)
+    }
   }
 }
 

@@ -19,17 +19,15 @@ pub type Game {
   pub readonly bouquets: List<Bouquet>,
   pub readonly journey: Journey,
 }
+  // The journey has a footprint for every fourth tick, from the first until now.
+  claim @journey.path.size == @show.tick / 4 + 1
+  claim every i, spot in @journey.path { spot.tick == 4 * i }
 
 pub fn Game.new(seed: Seed) -> Game {
-  var game = Game {
-    show: Show(Contest(seed)),
-    mascot: Mascot { x: starting_x },
-    bouquets: hang_bouquets(seed, 0),
-    journey: Journey {},
-  }
-
-  game.journey.follow(0, game.mascot)
-  game
+  mascot = Mascot { x: starting_x }
+  var journey = Journey {}
+  journey.follow(0, mascot)
+  Game { show: Show(Contest(seed)), mascot, bouquets: hang_bouquets(seed, 0), journey }
 }
 
 pub fn Game.score(self) -> Int { @journey.catches.size }
@@ -54,6 +52,15 @@ pub fn Game.advance(edit self, controls: Controls) -> List<Cue> {
     identical(@mascot.x, moved_to.clamp(edge_margin, stage_width - edge_margin))
   }
 
+  // A new footprint is where the mascot is, and the earlier ones never change.
+  claim every i, spot in @journey.path {
+    if i < old @journey.path.size {
+      identical(spot, (old @journey.path)[i])
+    } else {
+      identical(spot, Spot { tick: @show.tick, x: @mascot.x, y: @mascot.y })
+    }
+  }
+
   var cues = List<Cue>()
   if @show.is_over() { return cues }
   (bars_before, call_before) = (all_bars(@show), @show.call())
@@ -65,10 +72,10 @@ pub fn Game.advance(edit self, controls: Controls) -> List<Cue> {
 
   was_hopping = @mascot.motion == :hopping
   @mascot.advance(controls, bars_before, all_bars(@show))
+  @journey.follow(@show.tick, @mascot)
   if @mascot.motion == :hopping and not was_hopping { cues.push(:hopped) }
   if landed is some(award) { cues.append(@land(award)) }
   cues.append(@catch_bouquets())
-  @journey.follow(@show.tick, @mascot)
   cues
 }
 

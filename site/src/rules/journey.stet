@@ -1,7 +1,7 @@
 // The record of where the mascot went, which the closing chart traces.
 import ./mascot { Mascot }
 import ./scoreboard { Award }
-import ./timetable { Tick }
+import ./timetable { Tick, show_ticks }
 
 // This many ticks apart, footprints make a smooth line.
 const footprint_ticks = 4
@@ -22,6 +22,10 @@ pub fn Journey.peak(self) -> F64 { @path.map(spot => spot.y).max() else 0.0 }
 
 // This is the part of the journey that had been made by a tick.
 pub fn Journey.until(self, tick: Tick) -> Journey {
+  claim if tick == show_ticks { identical(result, self) }
+  claim every spot in result.path { spot.tick <= tick }
+  claim every spot in result.catches { spot.tick <= tick }
+
   Journey {
     path: @path.filter(spot => spot.tick <= tick),
     catches: @catches.filter(spot => spot.tick <= tick),
