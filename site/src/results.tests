@@ -58,6 +58,16 @@ test "the closing chart traces the journey over the standings, as far as the sli
   wait(1s)
   expect tab.texts(css(".retrace p")) == ["Call 1, Balladia's jury: 0 bouquets so far"]
   expect not is_traced(tab, 4.196, 85.0, ceiling) and not is_traced(tab, 4.454, 73.5, ceiling)
+
+  // Retraced to the top of her highest throw, she's all in view even on a short screen.
+  tab.resize(667, 300)
+  tab.type("Retrace your journey", "21432")
+  wait(3s)
+  expect has_feathers_in_row(tab, 16.0) and not has_feathers_in_row(tab, 0.0)
+}
+
+fn has_feathers_in_row(tab: BrowserTab, y: F64) -> Bool {
+  any x in 30..46 { hex(tab.color_at(css("canvas"), F64(x), y)) == "#ffe14a" }
 }
 
 // The line is thin, so this looks a pixel to each side too. Nothing else in the sky is as bright.

@@ -55,7 +55,7 @@ fn animate(canvas: HTMLCanvasElement) {
     last_frame = now
     play(seconds)
     zoom(seconds)
-    paint(pen, fit(canvas, pen))
+    paint(pen, keep_in_view(fit(canvas, pen)))
   }
 }
 
@@ -79,6 +79,19 @@ fn zoom(seconds: F64) {
   }
 
   @ceiling += (wanted - @ceiling) * (1.0 - (-zoom_rate * seconds).exp())
+}
+
+// The zoom lags, and the room that it leaves is in points, which may be too few pixels for Douze.
+fn keep_in_view(chart: Chart) -> Chart {
+  highest = if session.phase == :finished {
+    session.game.journey.until(session.traced).peak()
+  } else {
+    session.game.mascot.y
+  }
+
+  roomy = chart.with_room_at(highest)
+  @ceiling = roomy.ceiling
+  roomy
 }
 
 fn paint(pen: Pen, chart: Chart) {

@@ -108,3 +108,26 @@ fn colors_beneath(tab: BrowserTab, right: F64, down: F64) -> List<Text> {
     hex(tab.color_at(css("canvas"), 48.0 + (F64(place) + 0.5) * 112.5 + right, floor + down))
   })
 }
+
+test "on a phone that's on its side, all of Douze is in view throughout a high throw" {
+  set_time_limit(180s)
+  tab = open_tab("/?contest=7")
+  tab.resize(667, 300)
+  tab.set_frame_rate(10)
+  tab.click("Start the show")
+
+  // She waits on Marzipania, whose twelve throws her straight up at 9.6 seconds.
+  tab.point_at(css("canvas"), 383.0, 50.0)
+  tab.pointer_down()
+  wait(9700ms)
+  var highest_row = 100
+  for _ in 0..20 {
+    wait(100ms)
+    top_row = List
+      .filled_by(116, y => y)
+      .first_where(y => hex(tab.color_at(css("canvas"), 383.0, F64(y))) == "#ffe14a")
+    highest_row = min(highest_row, top_row else panic("she's off the canvas"))
+  }
+
+  expect 0 < highest_row < 20
+}
