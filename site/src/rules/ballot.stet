@@ -49,6 +49,21 @@ pub spec fn Ballot.shows_leaning(self, friendships: Friendships) -> Bool {
   borders(@voter, @top_award().to) == (friendships.leaning(@voter) == :neighbors)
 }
 
+// The side that a voter favors is served first. This doesn't rest on the figures for warmth and
+// whim.
+pub spec fn Ballot.serves_favorites_first(self, friendships: Friendships) -> Bool {
+  is_neighborly = friendships.leaning(@voter) == :neighbors
+  every award in @awards {
+    every other: Country {
+      if other != @voter
+          and borders(@voter, other) == is_neighborly
+          and borders(@voter, award.to) != is_neighborly {
+        any better in @awards { better.to == other and better.points > award.points }
+      }
+    }
+  }
+}
+
 pub fn Ballot.new(
   voter: Country,
   round: Round,
@@ -58,6 +73,7 @@ pub fn Ballot.new(
   claim result.voter == voter and result.round == round
   claim result.follows(friendships)
   claim result.shows_leaning(friendships)
+  claim result.serves_favorites_first(friendships)
 
   rivals = least_liked_first(voter, friendships, whims)
   unplaced = rivals.size - scale.size

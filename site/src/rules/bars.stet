@@ -29,12 +29,26 @@ pub fn bar_of(show: Show, country: Country) -> Bar {
     result.left == F64(show.board.place(country))
   }
 
+  // An award doesn't make it jump, since it starts from where it was.
+  claim if show.ticks_since_award() == 0 {
+    result.height == F64(show.earlier_board.total(country))
+      and result.left == F64(show.earlier_board.place(country))
+  }
+
   (earlier, board, elapsed) = (show.earlier_board, show.board, show.ticks_since_award())
   Bar {
     country,
     left: glide(earlier.place(country), board.place(country), elapsed - leap_ticks, slide_ticks),
     height: glide(earlier.total(country), board.total(country), elapsed, leap_ticks),
   }
+}
+
+// Every bar has come to rest by the tick before an award lands, and by the end of the show.
+pub proof fn bars_settle_in_time(show: Show, country: Country) {
+  require show.ticks_to_next_award() == 1 or show.is_over()
+
+  claim bar_of(show, country).height == F64(show.board.total(country))
+  claim bar_of(show, country).left == F64(show.board.place(country))
 }
 
 // The leader's bar comes first.

@@ -17,11 +17,22 @@ pub type Contest {
   pub readonly ballots: List<Ballot>,
 }
   claim @ballots.size == ballot_count
+  // Every jury votes once, and then every public.
+  claim is_whole_round(@ballots[..country_count], :jury)
+  claim is_whole_round(@ballots[country_count..], :public)
   // Votes follow the seeded friendships.
   claim every ballot in @ballots { ballot.follows(@friendships) }
   claim every ballot in @ballots { ballot.shows_leaning(@friendships) }
+  claim every ballot in @ballots { ballot.serves_favorites_first(@friendships) }
+
+spec fn is_whole_round(ballots: [Ballot], round: Round) -> Bool {
+  ballots.all(ballot => ballot.round == round)
+    and every country: Country { ballots.count(ballot => ballot.voter == country) == 1 }
+}
 
 pub fn Contest.new(seed: Seed) -> Contest {
+  claim result.seed == seed
+
   var rng = random.new(seed)
   friendships = Friendships(edit rng)
   juries = cast_round(:jury, friendships, edit rng)
@@ -30,14 +41,20 @@ pub fn Contest.new(seed: Seed) -> Contest {
 }
 
 fn cast_round(round: Round, friendships: Friendships, edit rng: Rng) -> List<Ballot> {
-  claim result.size == country_count
+  claim result.size == country_count and is_whole_round(result, round)
   claim every ballot in result {
-    ballot.follows(friendships) and ballot.shows_leaning(friendships)
+    ballot.follows(friendships)
+      and ballot.shows_leaning(friendships)
+      and ballot.serves_favorites_first(friendships)
   }
 
   var voters = Country.all.list(), ballots = List<Ballot>()
   rng.shuffle(edit voters)
-  for voter in voters {
+  for at, voter in voters {
+    invariant every country: Country {
+      ballots.count(ballot => ballot.voter == country) == voters[..at].count(it => it == country)
+    }
+
     ballots.push(Ballot(voter, round, friendships, draw_whims(edit rng)))
   }
 

@@ -24,6 +24,8 @@ pub type Game {
   claim every i, spot in @journey.path { spot.tick == 4 * i }
 
 pub fn Game.new(seed: Seed) -> Game {
+  claim identical(result.show, Show(Contest(seed))) and result.score() == 0
+
   mascot = Mascot { x: starting_x }
   var journey = Journey {}
   journey.follow(0, mascot)

@@ -1,6 +1,7 @@
 // The broadcast, which announces a contest's awards one at a time. It knows nothing of the mascot.
 import ./ballot { Ballot, scale }
 import ./contest { Contest, ballot_count }
+import ./countries { Country }
 import ./scoreboard { Award, Scoreboard }
 import ./timetable { Tick, call_at, landing_tick, show_ticks }
 
@@ -25,12 +26,24 @@ pub type Show {
   claim every number in 0..award_count {
     (number < @board.awards.size) == (landing_tick(number) <= @tick)
   }
+  // The bars move from where they stood just one award ago.
+  claim @earlier_board.awards == @board.awards[..max(@board.awards.size - 1, 0)]
+  // Tied countries stand in the order that they had then.
+  claim every a: Country {
+    every b: Country {
+      if @board.total(a) == @board.total(b) and @earlier_board.place(a) < @earlier_board.place(b) {
+        @board.place(a) < @board.place(b)
+      }
+    }
+  }
 
 fn nth_award(contest: Contest, number: Size) -> Award {
   contest.ballots[number / scale.size].awards[number % scale.size]
 }
 
 pub fn Show.new(contest: Contest) -> Show {
+  claim identical(result.contest, contest) and result.tick == 0
+
   Show { contest, tick: 0, board: Scoreboard(), earlier_board: Scoreboard() }
 }
 
@@ -39,6 +52,13 @@ pub fn Show.advance(edit self) -> Award? {
   claim identical(@contest, old @contest)
   claim @tick == min(old @tick + 1, show_ticks)
   claim if @is_over() { @board.awards.size == award_count }
+
+  // Only an award changes the board, and the one that's returned is the one that landed.
+  claim match result {
+    some(award) =>
+      @board.awards == old @board.awards + [award] and identical(@earlier_board, old @board)
+    none => identical(@board, old @board) and identical(@earlier_board, old @earlier_board)
+  }
 
   if @is_over() { return none }
   @tick += 1

@@ -8,6 +8,12 @@ pub data Standing { place: Int, country: Country, name: Text, jury: Int, public:
 pub Standing is fields.Fields
 
 pub fn final_standings(show: Show) -> List<Standing> {
+  // The table has the bars' own order and totals.
+  claim result.size == show.board.rows.size
+  claim every i, row in show.board.rows {
+    result[i].place == i + 1 and result[i].country == row.country and result[i].total == row.total
+  }
+
   show.board.rows.map(row => Standing {
     place: show.board.place(row.country) + 1,
     country: row.country,
