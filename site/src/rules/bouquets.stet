@@ -25,6 +25,8 @@ pub data Bouquet { x: F64, above_leader: F64 }
 
 // These come from a stream of their own, so that they give nothing away about the votes.
 pub fn hang_bouquets(seed: Seed, call: Size) -> List<Bouquet> {
+  claim result.size == bouquets_per_call
+
   var rng = random.stream(seed, call + 1), bouquets = List<Bouquet>()
   for heights in garlands {
     middle = 0.8 + (stage_width - 1.6) * rng.float()

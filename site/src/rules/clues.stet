@@ -5,10 +5,23 @@ import ./friendships { Leaning }
 import ./scoreboard { Award, Points }
 import ./show { Show }
 
+spec fn has_landed(show: Show, from: Country, to: Country, points: Points) -> Bool {
+  any award in show.board.awards {
+    award.from == from and award.to == to and award.points == points
+  }
+}
+
 // A bar has at most one of these beneath it.
 pub type Tag = voting | given(Points) | neighbor
 
 pub fn tag(show: Show, country: Country) -> Tag? {
+  claim match result {
+    some(:voting) => country == show.ballot().voter
+    some(:given(points)) => has_landed(show, show.ballot().voter, country, points)
+    some(:neighbor) => borders(show.ballot().voter, country)
+    none => country != show.ballot().voter and not borders(show.ballot().voter, country)
+  }
+
   voter = show.ballot().voter
   if country == voter { return :voting }
   if points_in(show.announced(show.call()), country) is some(points) { return :given(points) }
@@ -17,12 +30,18 @@ pub fn tag(show: Show, country: Country) -> Tag? {
 
 // These are the awards that have been heard from a country's jury, smallest first.
 pub fn jury_awards(show: Show, voter: Country) -> [Award] {
+  claim every award in result { award.from == voter and show.board.awards.has(award) }
+
   call = show.contest.ballots.find_where(ballot => ballot.voter == voter and ballot.round == :jury)
   show.announced(call else panic("every jury votes"))
 }
 
 // While a country's public votes, this recalls which bars its jury gave 8 and 12.
 pub fn reminder(show: Show, country: Country) -> Points? {
+  claim if result is some(points) {
+    points >= 8 and has_landed(show, show.ballot().voter, country, points)
+  }
+
   if show.ballot().round != :public { return none }
   points = try points_in(jury_awards(show, show.ballot().voter), country)
   if points >= 8 { points } else { none }
@@ -32,6 +51,12 @@ pub data Note { leaning: Leaning, favorite: Country }
 
 // A country's leaning is plain to see once its jury has given its twelve.
 pub fn note_on(show: Show, voter: Country) -> Note? {
+  // The notebook gives nothing away, since all that it says follows from a twelve that has landed.
+  claim if result is some(note) {
+    has_landed(show, voter, note.favorite, 12)
+      and (note.leaning == :neighbors) == borders(voter, note.favorite)
+  }
+
   twelve = try jury_awards(show, voter).first_where(award => award.points == 12)
   Note { leaning: show.contest.friendships.leaning(voter), favorite: twelve.to }
 }

@@ -22,6 +22,8 @@ pub type Game {
   // The journey has a footprint for every fourth tick, from the first until now.
   claim @journey.path.size == @show.tick / 4 + 1
   claim every i, spot in @journey.path { spot.tick == 4 * i }
+  // No more bouquets are caught than have been lowered.
+  claim @journey.catches.size + @bouquets.size <= 6 * (@show.call() + 1)
 
 pub fn Game.new(seed: Seed) -> Game {
   claim identical(result.show, Show(Contest(seed))) and result.score() == 0

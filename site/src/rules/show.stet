@@ -78,6 +78,9 @@ pub fn Show.ballot(self) -> Ballot { @contest.ballots[@call()] }
 
 // These are the awards of one call that have landed so far.
 pub fn Show.announced(self, call: Size) -> [Award] {
+  claim if call < ballot_count { result == @contest.ballots[call].awards[..result.size] }
+  claim every award in result { @board.awards.has(award) }
+
   landed = @board.awards.size
   @board.awards[min(call * scale.size, landed)..min((call + 1) * scale.size, landed)]
 }
