@@ -1,0 +1,38 @@
+import test_tabs { open_tab, wait }
+import ./helpers { standings, start_show }
+
+with test_tabs
+
+test "the rehearsal is another contest, and at its end it starts again and sets no record" {
+  set_time_limit(180s)
+  tab = open_tab("/?contest=7")
+  tab.set_frame_rate(4)
+
+  // It's joined 54 seconds in, when contest 7 would have Discovia on 33.
+  at_first = standings(tab)
+  expect at_first.starts_with("A bar chart: ") and not at_first.contains("Discovia 33")
+  wait(137s)
+  expect standings(tab) != at_first
+  wait(1500ms)
+  expect standings(tab) == at_first
+  expect tab.is_visible("Start the show") and tab.stored(:local, "records") is none
+}
+
+test "the show keeps the same time at any frame rate" {
+  set_time_limit(180s)
+  tab = start_show(frame_rate: each(5, 60, 144))
+
+  // The second award lands at 2.8 seconds.
+  wait(2600ms)
+  expect standings(tab).starts_with("A bar chart: Fjordania 1, Marzipania 0,")
+  wait(400ms)
+  expect standings(tab).starts_with("A bar chart: Kazoostan 3, Fjordania 1, Marzipania 0,")
+}
+
+test "a page that stalls slows the show down, and skips no vote" {
+  tab = start_show(frame_rate: 1)
+
+  // Each frame counts for a quarter of a second, so only the first award has landed.
+  wait(9s)
+  expect standings(tab).starts_with("A bar chart: Fjordania 1, Marzipania 0,")
+}
