@@ -41,8 +41,13 @@ test "the closing chart traces the journey over the standings, as far as the sli
   wait(8s)
   ceiling = 185.3 * 1.2
   expect tab.texts(css(".retrace p")) == ["Call 16, Fjordania's public: 3 bouquets so far"]
+  expect tab.value("Retrace your journey") == "23040"
   expect hex(color_on_chart(tab, 1.5, 64.0, ceiling)) == "#ff9a4d"
   expect hex(color_on_chart(tab, 7.5, 26.0, ceiling)) == "#6f8bff"
+
+  // The winner's bar is outlined too, and wears the crown.
+  expect hex(color_on_chart(tab, 0.8, 110.0, ceiling)) == "#ff5f66"
+  expect hex(color_on_chart(tab, 0.5, 114.0, ceiling)) == "#ffd45e"
 
   // Her last throws went straight up the left edge, and her first went up at 4.2.
   expect is_traced(tab, 0.15, 175.0, ceiling) and not is_traced(tab, 0.15, 195.0, ceiling)

@@ -36,3 +36,18 @@ test "a page that stalls slows the show down, and skips no vote" {
   wait(9s)
   expect standings(tab).starts_with("A bar chart: Fjordania 1, Marzipania 0,")
 }
+
+test "the contest of the day has the same votes as a link to its number" {
+  set_time_limit(120s)
+  boards = ["/", "/?contest=20879", "/?contest=7"].map(address => {
+    tab = open_tab(address, browser: address)
+    tab.set_frame_rate(4)
+    tab.click("Start the show")
+    wait(10s)
+    board = standings(tab)
+    tab.close()
+    board
+  })
+
+  expect boards[0] == boards[1] and boards[0] != boards[2]
+}

@@ -1,6 +1,7 @@
 import test_tabs { BrowserTab, css, open_tab, wait }
 import ./helpers { color_on_chart, hex, standings, start_show }
 import ./paint/brush { boards, chalk, gold }
+import ./rules/bouquets { hang_bouquets }
 import ./rules/countries { Country }
 
 with test_tabs
@@ -20,6 +21,11 @@ test "each bar is painted at its place, in its color, and as tall as its total" 
   for place, (country, total) in bars {
     expect hex(color_on_chart(tab, F64(place) + 0.12, total - 0.4, 91.0)) == country.color
     expect hex(color_on_chart(tab, F64(place) + 0.12, total + 0.4, 91.0)) != country.color
+  }
+
+  // The third call's bouquets hang above the leader's 15, in their cream paper.
+  for bouquet in hang_bouquets(7, 2) {
+    expect hex(color_on_chart(tab, bouquet.x, 14.0 + bouquet.above_leader, 91.0)) == "#f3dfc1"
   }
 
   // lettering.tests reads the totals, and this sees that one leaves dark ink on the leader's bar.

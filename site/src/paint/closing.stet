@@ -95,6 +95,8 @@ fn stroke_path(pen: Pen, chart: Chart, path: [Spot], color: Str, width: F64) {
 
 // Each bouquet is drawn where it was caught, and the mascot where the line ends.
 fn paint_catches(pen: Pen, chart: Chart, journey: Journey) {
+  claim paint_bouquet.calls.size == journey.catches.size
+
   for spot in journey.catches {
     placed(
       pen,

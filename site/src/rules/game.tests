@@ -61,7 +61,10 @@ test "each bouquet is either caught once or hoisted away" {
   var game = Game(5), missed = 0
   while not game.show.is_over() {
     hanging = game.bouquets.size
-    if game.advance(autopilot(game)).has(:called) { missed += hanging }
+    if game.advance(autopilot(game)).has(:called) {
+      missed += hanging
+      expect game.bouquets == hang_bouquets(5, game.show.call())
+    }
   }
 
   expect game.score() > 0 and game.score() + missed + game.bouquets.size == bouquet_count

@@ -32,6 +32,21 @@ test "a bar carries its rider past a taller one" {
   expect (mascot.x, mascot.y) == (0.75, 20.0) and mascot.motion == :standing(:balladia)
 }
 
+test "where bars overlap, it lands on the highest beneath it, or else takes the shortest climb" {
+  (y, country) = each((60.0, Country.discovia), (45.0, Country.balladia), (10.0, Country.balladia))
+  passing = [Bar { ..tall, left: 0.8 }, short]
+  var mascot = Mascot { x: 1.5, y }
+  for _ in 0..120 { mascot.advance(Controls {}, passing, passing) }
+  expect mascot.motion == :standing(country)
+}
+
+test "it can be steered in the air" {
+  var mascot = on_short_bar()
+  _ = mascot.catapult(short, 12)
+  _ = play(edit mascot, 120, controls: Controls { heading: 1.0 })
+  expect mascot.motion == :flying and mascot.x.is_near(4.7, 0.05)
+}
+
 test "it can't hop again in the air" {
   var mascot = on_short_bar()
   expect play(edit mascot, 300, controls: Controls { hop: true }).is_near(32.0, 0.5)
