@@ -23,31 +23,37 @@ It's written in Stet, and needs Node 22.15 or later. Stet's pages are experiment
 
 ## The rules that it keeps
 
-These are proved, for every seed and whatever the player does.
+These are proved, for every seed and whatever the player does. Each says where its proof stops.
 
-- **Each bar equals the whole points awarded to it.** Its total is the sum of its awards, and every award on the ballots lands once, in order. When a bar has finished leaping, it's exactly as tall as its total.
-- **No country votes for itself,** or names another twice on one ballot.
-- **Votes follow the friendships.** A voter never passes over a country for one that it likes clearly less, though a small whim can settle a close call. Its twelve goes to a neighbor just when it favors its neighbors.
+- **Each bar equals the whole points awarded to it.** Its total is the sum of its awards, and every award on the ballots lands once, in order. When a bar has finished leaping, it's exactly as tall as its total. The painter is never handed any other total for a bar, the closing chart writes all eight in line with their bars, and the table's rows have the same totals and order. Turning those into pixels and markup is only tested.
+- **No country votes for itself,** or names another twice on one ballot. Every jury votes once, and then every public.
+- **Votes follow the friendships.** A voter serves the side that it favors first, so its twelve goes to a neighbor just when it favors its neighbors. It never passes over a country for one that it likes clearly less, though a small whim can settle a close call. Drawing the friendships from the seed is only tested.
 - **The mascot changes no vote.** Each tick leaves the show just as it would be with no mascot.
-- **Bars sort by total, and tied countries keep their earlier order,** which is their order before the latest award. Nobody is overtaken by a country that didn't get that award. When the bars have finished sliding, they stand in that order.
+- **Bars sort by total, and tied countries keep their earlier order,** which is their order before the latest award. Nobody is overtaken by a country that didn't get that award. The bars set off from where they stood, and have come to rest in their new order before the next award lands.
+- **Changes of rank are moving platforms.** On each tick, a mascot that's standing on a bar or climbing it goes sideways as far as that bar does, plus what she runs, up to the edge of the stage. That she keeps her footing and rises with it is only tested.
+- **The closing chart traces the whole journey.** The journey has her position at every fourth tick, from the first to the last, and no footprint changes later. With the slider at its end, every step from one footprint to the next is handed to the function that strokes the line. The stroke itself is only tested.
+- **The mascot stays in view.** On a canvas that's at least 160 pixels tall, the axis can always be stretched to leave 50 of her own pixels above her feet, and `Chart.with_room_at` does so, for heights up to 10,000 points. That the page asks for this on each frame, and that she fits in that room, are only tested.
+- **The clues give nothing away.** A tag's points, a heart or a note shows only an award that has landed, and a note's leaning and a neighbor's tag are true. That the points, hearts and notes appear when they should is only tested.
+- No more bouquets are caught than have been lowered.
 - Entering a score in the records never lowers a best, or changes another contest's.
 
 These are only tested.
 
-- A seed gives the same friendships and votes every time, and every country votes once in each round.
-- The bars move smoothly, and finish before the next award lands.
-- Running, climbing, riding, throwing and catching, and that the journey has no gaps.
-- The greetings, tags, map and notebook are true, and the notebook gives nothing away early.
+- A seed gives the same friendships, votes and bouquets every time, and five countries favor their neighbors.
+- The bars move smoothly, and the show keeps the same time at any frame rate from four a second up.
+- Running, climbing, landing, throwing and catching, and where the bouquets hang.
+- The axis aims above the whole of a throw from its start, and above the bouquets.
+- The greetings and the map are true, and the table's Jury and Public columns add up to its totals.
 - It pays to learn who favors their neighbors. Over four contests, a simulated player who knows catches at least a quarter more than one who doesn't.
-- What the page shows. Tests in Chromium play whole shows, read back the figures, and read the bars, the clues and the trace from the canvas's pixels.
-- The keys, the pointer, touch, pausing, saving and sharing.
+- What the page shows. Tests in Chromium play whole shows of contest 7, and read the bars, the clues, the bouquets and the mascot from the canvas's pixels. One looks for each step of a winding journey on the closing chart, and another reads every total that's written on the canvas, frame by frame.
+- The keys, the pointer, touch, pausing, saving and sharing, and that a rehearsal sets no record.
 
-The words and numbers that are painted on the canvas were checked only by eye. The sound runs in the tests, but nobody has listened to it.
+None of these rules rests on a check at run time. An index or a sum that the compiler hasn't proved safe is checked as it runs, so it isn't proved that the page never panics. The tests read the canvas's text on its way to the browser, so how legible it is was checked only by eye. The sound runs in the tests, but nobody has listened to it.
 
 ## The code
 
 - site/src/rules has the rules, with no vars or views. `contest` casts every ballot from the seed, `show` announces them to the `scoreboard`, and `game` adds the `mascot`. Positions are in the chart's own places and points, so the game is the same on any screen.
-- site/src/paint draws on the canvas.
+- site/src/paint draws on the canvas. Its text goes through the port `Lettering`, so that tests can read it.
 - The rest of site/src is the page. `session` has its state, and `stage` has its frame loop.
 
 It uses Stet's look, icons, dialog, toasts and data table. It leaves out widgets/shortcuts, which runs a command for each press, where the game needs to know which keys are being held.
