@@ -40,7 +40,7 @@ These are proved, for every seed and whatever the player does. Each says where i
 These are only tested.
 
 - A seed gives the same friendships, votes and bouquets every time, and five countries favor their neighbors.
-- The bars move smoothly, and the show keeps the same time at any frame rate from four a second up.
+- The bars move smoothly, and the show keeps the same time at 5, 60 and 144 frames a second.
 - Running, climbing, landing, throwing and catching, and where the bouquets hang.
 - The axis aims above the whole of a throw from its start, and above the bouquets.
 - The greetings and the map are true, and the table's Jury and Public columns add up to its totals.
