@@ -51,3 +51,18 @@ test "the contest of the day has the same votes as a link to its number" {
 
   expect boards[0] == boards[1] and boards[0] != boards[2]
 }
+
+test "today's rehearsal doesn't give away tomorrow's contest of the day" {
+  set_time_limit(120s)
+  today = open_tab("/")
+  expect today.is_visible("Contest no. 20879")
+  rehearsed = standings(today)
+  today.close()
+
+  // A rehearsal is joined 54 seconds in.
+  tomorrow = open_tab("/?contest=20880")
+  tomorrow.set_frame_rate(4)
+  tomorrow.click("Start the show")
+  wait(54s)
+  expect standings(tomorrow) != rehearsed
+}
