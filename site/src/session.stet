@@ -3,6 +3,7 @@ import router
 import storage
 import ./controls
 import ./rules/autopilot { autopilot }
+import ./rules/calendar { rehearsal_seed, seed_of_day }
 import ./rules/contest { Seed, max_seed }
 import ./rules/game { Cue, Game }
 import ./rules/mascot { Controls }
@@ -13,7 +14,7 @@ const unrolling_ms = 8000.0
 
 pub type Phase = rehearsing | playing | paused | finished
 
-pub var seed = seed_in_address() else seed_of_the_day()
+pub var seed = seed_in_address() else seed_of_day(Clock.now().ms() / 24h.ms())
 pub var phase = Phase.rehearsing
 pub var game = rehearsal(@seed)
 
@@ -31,12 +32,10 @@ var spare_seconds = 0.0
 
 fn seed_in_address() -> Seed? { Seed.of(try (try router.query("contest")).to_int()) }
 
-fn seed_of_the_day() -> Seed { 1 + (Clock.now().ms() / 24h.ms()).floor_mod(max_seed) }
-
 // The rehearsal is another contest, so that it spoils nothing. It's joined once the bars have
 // grown.
 fn rehearsal(real_seed: Seed) -> Game {
-  var practice = Game(real_seed % max_seed + 1)
+  var practice = Game(rehearsal_seed(real_seed))
   while practice.show.tick < call_ticks * 9 / 2 { _ = practice.advance(autopilot(practice)) }
 
   practice
