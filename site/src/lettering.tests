@@ -125,3 +125,14 @@ test "every frame of a show has each bar's own total, and so does the closing ch
     == ["DIS 110", "TRE 64", "GLI 59", "MAR 58", "KAZ 57", "YOD 48", "FJO 42", "BAL 26"]
   expect closing.last()?.text == "Contest no. 7 · 0 bouquets"
 }
+
+test "a cheer from the rehearsal isn't painted over the show" {
+  tab = open_tab("/?contest=7")
+  tab.set_frame_rate(4)
+
+  // The rehearsal's first twelve lands at 3.6 seconds, and throws Douze.
+  wait(3750ms)
+  expect read_frame().any(it => it.text == "Douze points!")
+  tab.click("Start the show")
+  expect not read_frame().any(it => it.text == "Douze points!")
+}
