@@ -1,5 +1,5 @@
 // These read the words and numbers that the page paints on its canvas.
-import test_tabs { BrowserTab, open_tab, wait }
+import test_tabs { BrowserTab, css, open_tab, wait }
 import ./helpers { start_show }
 import ./paint/brush { Lettering, Pen }
 import ./rules/countries { Country }
@@ -100,17 +100,17 @@ fn painted_totals(written: [Writing]) -> List<List<Text>> {
 }
 
 // Each thing that's written is a round trip to the browser, and a small screen has the fewest.
-fn start_on_small_screen() -> BrowserTab {
+fn open_on_small_screen() -> BrowserTab {
   tab = open_tab("/?contest=7")
   tab.resize(390, 400)
   tab.set_frame_rate(4)
-  tab.click("Start the show")
   tab
 }
 
 test "every frame of a show has each bar's own total, and so does the closing chart" {
   set_time_limit(10m)
-  tab = start_on_small_screen()
+  tab = open_on_small_screen()
+  tab.click("Start the show")
   start = Lettering.write.calls.size
 
   // Balladia's public is about to vote, so hearts recall its jury's 8 and 12. The coin has a 1.
@@ -127,12 +127,40 @@ test "every frame of a show has each bar's own total, and so does the closing ch
 }
 
 test "a cheer from the rehearsal isn't painted over the show" {
-  tab = open_tab("/?contest=7")
-  tab.set_frame_rate(4)
+  set_time_limit(120s)
+  tab = open_on_small_screen()
 
   // The rehearsal's first twelve lands at 3.6 seconds, and throws Douze.
   wait(3750ms)
   expect read_frame().any(it => it.text == "Douze points!")
   tab.click("Start the show")
   expect not read_frame().any(it => it.text == "Douze points!")
+}
+
+// The axis is left out, since it eases from one game's height to the next's.
+fn read_words() -> Text { in_order(read_frame().filter(it => it.x != 13.0)) }
+
+test "a game opens with the same words as on a fresh page, whichever game it replaces" {
+  set_time_limit(300s)
+  button = each("Start the show", "New contest", "Start over", "Leave")
+  tab = open_on_small_screen()
+  if button is "Start over" | "Leave" {
+    // She waits on Marzipania for the first twelve.
+    tab.click("Start the show")
+    tab.point_at(css("canvas"), 214.0, 50.0)
+    tab.pointer_down()
+    wait(9500ms)
+    tab.pointer_up()
+    expect read_words().contains("Douze points!")
+    tab.click("Pause")
+  } else {
+    wait(3750ms)
+    expect read_words().contains("Douze points!")
+  }
+
+  tab.click(button)
+  words = read_words()
+  tab.reload()
+  if button.starts_with("Start") { tab.click("Start the show") }
+  expect read_words() == words
 }
