@@ -42,6 +42,13 @@ pub view Stage() {
   ></canvas>
 }
 
+// One game's confetti and cheers don't carry over to the next.
+task clear_sparkles {
+  restart on session.phase, session.seed
+
+  @sparkles = Sparkles()
+}
+
 fn place_of(event: PointerEvent) -> F64 {
   Chart { width: event.width, height: event.height, ceiling: @ceiling }.places_at(event.x)
 }
