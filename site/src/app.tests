@@ -31,6 +31,20 @@ test "no vote is announced during a pause" {
   expect not tab.is_visible(role(:dialog)) and standings(tab) != empty_board
 }
 
+test "holding Escape pauses the show, and doesn't start it again" {
+  tab = start_show()
+  tab.key_down("escape")
+  tab.key_repeat("escape")
+  expect tab.is_visible(role(:dialog))
+}
+
+test "the browser's shortcut for printing doesn't end a pause" {
+  tab = start_show()
+  tab.press("p")
+  tab.press("ctrl+p")
+  expect tab.is_visible(role(:dialog))
+}
+
 test "leaving the tab pauses the show" {
   tab = start_show()
   tab.hide()
