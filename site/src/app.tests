@@ -45,6 +45,24 @@ test "the browser's shortcut for printing doesn't end a pause" {
   expect tab.is_visible(role(:dialog))
 }
 
+test "only a fresh press of P or Escape, with no command key, begins or ends a pause" {
+  set_time_limit(180s)
+  (key, starts_paused) = (each("p", "escape", "left", "w"), each(false, true))
+  tab = start_show(frame_rate: 4)
+  if starts_paused { tab.click("Pause") }
+  for modifier in ["ctrl", "alt", "meta"] {
+    tab.press("{modifier}+{key}")
+    expect tab.is_visible(role(:dialog)) == starts_paused
+  }
+
+  ends_paused = if key is "p" | "escape" { not starts_paused } else { starts_paused }
+  tab.key_down(key)
+  for _ in 0..4 {
+    expect tab.is_visible(role(:dialog)) == ends_paused
+    tab.key_repeat(key)
+  }
+}
+
 test "leaving the tab pauses the show" {
   tab = start_show()
   tab.hide()
