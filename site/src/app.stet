@@ -51,11 +51,16 @@ task show_stage {
 }
 
 fn press_key(event: KeyEvent) {
-  if session.phase != :playing or event.ctrl or event.meta or event.alt { return }
+  if session.phase is :rehearsing | :finished { return }
+
+  // The browser would close the pause dialog at any Escape, even one that's only repeating.
+  if event.key == "Escape" { event.prevent_default() }
+  if event.ctrl or event.meta or event.alt { return }
   if event.key is "Escape" | "p" | "P" {
     event.prevent_default()
-    if not event.repeat { session.pause() }
-  } else if controls.press_key(event) {
+    if event.repeat { return }
+    if session.phase == :paused { session.resume() } else { session.pause() }
+  } else if session.phase == :playing and controls.press_key(event) {
     event.prevent_default()
   }
 }
@@ -75,12 +80,9 @@ view Header() {
   </header>
 }
 
+// A keydown never leaves a dialog, so this has to listen for itself.
 view PauseDialog() {
-  <dialog.Dialog
-    aria-label="Paused"
-    on.close={session.resume()}
-    on.keydown={if event.key is "p" | "P" and not event.repeat { session.resume() }}
-  >
+  <dialog.Dialog aria-label="Paused" on.close={session.resume()} on.keydown={press_key(event)}>
     <h2>"We'll be right back"</h2>
     <p>"The show is paused."</p>
     <div class="row">
