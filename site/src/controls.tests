@@ -52,6 +52,16 @@ test "Douze runs to a pointer that's held, and not to one that only hovers" {
   expect whereabouts(tab) == "standing on Balladia"
 }
 
+test "when a second finger is lifted, Douze runs to the one that's still held" {
+  tab = start_show()
+  tab.finger_down(css("canvas"), 100.0, 300.0)
+  tab.finger_down(css("canvas"), 900.0, 300.0, finger: 2)
+  wait(100ms)
+  tab.finger_up(finger: 2)
+  wait(1400ms)
+  expect whereabouts(tab) == "standing on Fjordania"
+}
+
 test "a touch that's interrupted stops the run" {
   tab = start_show()
   tab.finger_down(css("canvas"), 900.0, 300.0)
