@@ -1,5 +1,7 @@
-import test_tabs { css, open_blank_tab, wait }
+import random { Rng }
+import test_tabs { BrowserTab, css, open_blank_tab, wait }
 import ./helpers { hold_key, start_show, whereabouts }
+import ./rules/countries { Country }
 
 // Until the first award, the bars stand in the table's order and Douze starts on Glitzerland's.
 with test_tabs
@@ -60,6 +62,50 @@ test "when a second finger is lifted, Douze runs to the one that's still held" {
   tab.finger_up(finger: 2)
   wait(1400ms)
   expect whereabouts(tab) == "standing on Fjordania"
+}
+
+data Finger { number: Int, over: Country }
+
+// Three fingers land, slide and lift at random. This returns those that are left, oldest first.
+fn fumble(tab: BrowserTab, edit rng: Rng) -> List<Finger> {
+  var held = List<Finger>()
+  for _ in 0..6 {
+    finger = Finger { number: rng.between(1, 3), over: Country.all[rng.below(8)] }
+    x = 48.0 + 112.5 * (F64(Int(finger.over)) + 0.5)
+    match held.find_where(it => it.number == finger.number) {
+      none => {
+        tab.finger_down(css("canvas"), x, 300.0, finger: finger.number)
+        held.push(finger)
+      }
+      some(at) if rng.chance(0.4) => {
+        tab.finger_move(css("canvas"), x, 300.0, finger: finger.number)
+        held[at] = finger
+      }
+      some(at) => {
+        tab.finger_up(finger: finger.number)
+        held.remove(at)
+      }
+    }
+  }
+
+  held
+}
+
+// The rounds share a tab, since opening one takes longer than a round does.
+test "Douze runs to the newest finger that's still held, wherever that has slid" {
+  set_time_limit(300s)
+  tab = start_show(frame_rate: 4)
+  var rng = random.new(1)
+  for _ in 0..24 {
+    held = fumble(tab, edit rng)
+
+    // The first award goes to Fjordania, so no bar moves sideways before 3 seconds.
+    wait(2500ms)
+    expect whereabouts(tab) == "standing on {(held.last()?.over else :glitzerland).title}"
+    tab.press("p")
+    for finger in held { tab.finger_up(finger: finger.number) }
+    tab.click("Start over")
+  }
 }
 
 test "a touch that's interrupted stops the run" {
