@@ -14,7 +14,7 @@ const hop_keys: List<Text> = ["Space", "ArrowUp", "KeyW"]
 data Pointer { id: Int, x: F64 }
 
 var held_keys: List<Text> = []
-var pointer: Pointer? = none
+var held_pointers: List<Pointer> = []
 var wants_hop = false
 
 // Returns false if the game has no use for the key.
@@ -31,28 +31,29 @@ pub fn press_key(event: KeyEvent) -> Bool {
 
 pub fn release_key(event: KeyEvent) { @held_keys.retain(code => code != event.code) }
 
-pub fn press_pointer(id: Int, x: F64) { @pointer = Pointer { id, x } }
+pub fn press_pointer(id: Int, x: F64) { @held_pointers.push(Pointer { id, x }) }
 
 pub fn move_pointer(id: Int, x: F64) {
-  if @pointer?.id == id { press_pointer(id, x) }
+  for edit pointer in @held_pointers {
+    if pointer.id == id { pointer.x = x }
+  }
 }
 
-pub fn release_pointer(id: Int) {
-  if @pointer?.id == id { @pointer = none }
-}
+pub fn release_pointer(id: Int) { @held_pointers.retain(pointer => pointer.id != id) }
 
 pub fn hop() { @wants_hop = true }
 
 pub fn release_all() {
   @held_keys = []
-  @pointer = none
+  @held_pointers = []
   @wants_hop = false
 }
 
-// Gives the controls for one tick. A hop is used up by it, and of two held keys the newer wins.
+// Gives the controls for one tick. A hop is used up by it, and of two held keys or two held fingers
+// the newer wins.
 pub fn take_controls(mascot: Mascot) -> Controls {
   by_key = if @held_keys.last() is some(code) { key_heading(code) } else { none }
-  by_pointer = @pointer.map(it => mascot.heading_toward(it.x))
+  by_pointer = @held_pointers.last().map(it => mascot.heading_toward(it.x))
   controls = Controls { heading: by_key else by_pointer else 0.0, hop: @wants_hop }
   @wants_hop = false
   controls
