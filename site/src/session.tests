@@ -1,4 +1,4 @@
-import test_tabs { open_tab, wait }
+import test_tabs { css, open_tab, wait }
 import ./helpers { standings, start_show }
 
 with test_tabs
@@ -65,4 +65,13 @@ test "today's rehearsal doesn't give away tomorrow's contest of the day" {
   tomorrow.click("Start the show")
   wait(54s)
   expect standings(tomorrow) != rehearsed
+}
+
+test "a tab that was frozen shows the best that another tab set meanwhile" {
+  tab = open_tab("/?contest=7")
+  tab.store(:local, "records", `{"bests":[[7,2]]}`)
+  tab.hide()
+  tab.store(:local, "records", `{"bests":[[7,40]]}`, is_heard: false)
+  tab.show()
+  expect tab.texts(css(".start-bar p")) == ["Your best here is 40 bouquets."]
 }
