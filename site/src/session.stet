@@ -76,6 +76,14 @@ task pause_when_away {
   }
 }
 
+// A tab that's frozen in the background doesn't hear of a best that's set in another.
+task refresh_records {
+  loop {
+    await Window.wait_for(["visibilitychange"])
+    @records.read_again()
+  }
+}
+
 // Lets this much time pass, and returns what happened in it.
 pub fn play(seconds: F64) -> List<Cue> {
   var cues = List<Cue>()
