@@ -1,4 +1,4 @@
-import test_tabs { css, open_tab, role, wait }
+import test_tabs { BrowserTab, css, open_blank_tab, open_tab, role, wait }
 import ./helpers { standings, start_show }
 
 with test_tabs
@@ -118,4 +118,21 @@ test "on a phone, the stage comes back into view when the show starts" {
   tab.click("Start the show")
   wait(500ms)
   expect tab.bounding_box(css("canvas")).y > 0.0
+}
+
+test "on a phone that's 320 pixels wide, the Start and Hop buttons aren't cut off" {
+  tab = open_on_phone()
+  tab.resize(320, 568)
+  expect not tab.bounding_box("Start the show").overlaps(tab.bounding_box(css(".panel")))
+  tab.tap("Start the show")
+  hop = tab.bounding_box("Hop")
+  expect hop.y + hop.height <= 568.0
+}
+
+fn open_on_phone() -> BrowserTab {
+  tab = open_blank_tab()
+  tab.add_touch_screen()
+  tab.visit("/?contest=7")
+  tab.set_frame_rate(4)
+  tab
 }
