@@ -1,4 +1,4 @@
-import test_tabs { BrowserTab, css, open_blank_tab, open_tab, role, wait }
+import test_tabs { BoundingBox, BrowserTab, css, open_blank_tab, open_tab, role, wait }
 import ./helpers { standings, start_show }
 
 with test_tabs
@@ -127,6 +127,54 @@ test "on a phone that's 320 pixels wide, the Start and Hop buttons aren't cut of
   tab.tap("Start the show")
   hop = tab.bounding_box("Hop")
   expect hop.y + hop.height <= 568.0
+}
+
+test "in any window from 320 by 320, no control is cut off, and all that's used in play is in view" {
+  set_time_limit(300s)
+  tab = open_on_phone()
+  expect sizes_that_cut_off(tab, is_playing: false) == []
+  tab.tap("Start the show")
+  expect sizes_that_cut_off(tab, is_playing: true) == []
+
+  // Some callers have longer names and greetings than others.
+  for _ in 0..15 {
+    wait(12s)
+    expect sizes_that_cut_off(tab, is_playing: true, widths: [320, 640]) == []
+  }
+
+  wait(13s)
+  expect tab.is_visible("Play again") and sizes_that_cut_off(tab, is_playing: false) == []
+}
+
+// These are common phones' widths, and those next to where the styles change.
+const window_widths = [320, 344, 360, 383, 384, 568, 639, 640, 832, 1087, 1088]
+
+fn sizes_that_cut_off(
+  tab: BrowserTab,
+  is_playing: Bool,
+  widths: [Int] = window_widths,
+) -> List<(Int, Int)> {
+  sizes = widths.flat_map(width => [320, 479, 480, 800].map(height => (width, height)))
+  sizes.filter(((width, height)) => {
+    tab.resize(width, height)
+
+    // At other times, the player is free to scroll.
+    (top, reach) = (tab.bounding_box(css("main")).y, if is_playing { F64(height) } else { 1e4 })
+    screen = BoundingBox { x: 0.0, y: top, width: F64(width), height: reach }
+    ["header", ".caption"].any(part => {
+      frame = tab.bounding_box(css(part))
+      pieces = tab.bounding_boxes(css("{part} :is(button, input, h2, p, li)"))
+      not (is_inside(frame, screen) and pieces.all(piece => is_inside(piece, frame)))
+    })
+  })
+}
+
+// The header's border puts its buttons half a pixel off center.
+fn is_inside(inner: BoundingBox, outer: BoundingBox) -> Bool {
+  outer.x <= inner.x
+    and outer.y <= inner.y + 0.5
+    and inner.x + inner.width <= outer.x + outer.width
+    and inner.y + inner.height <= outer.y + outer.height
 }
 
 fn open_on_phone() -> BrowserTab {
