@@ -128,6 +128,22 @@ dialog .row { margin-top: 1rem }
   .caption { padding-inline: 0.75rem }
 }
 
+/* Here the title makes way for the score, and the opening buttons may need a row each. */
+@media (width < 24rem) {
+  .studio:is(.playing, .paused) h1 { position: absolute; clip-path: inset(50%) }
+  .score { margin-inline-end: auto }
+  .studio.rehearsing { --caption-height: auto }
+  .rehearsing .caption { padding-block: 0.75rem }
+}
+
+@media (height < 30rem) {
+  .studio { --header-height: 2.75rem }
+}
+
+@media (height < 30rem) and (width < 40rem) {
+  .studio:is(.playing, .paused) { --caption-height: 7.25rem }
+}
+
 @media (height < 30rem) and (width >= 40rem) {
-  .studio { --header-height: 2.75rem; --caption-height: 4.25rem }
+  .studio { --caption-height: 4.25rem }
 }

@@ -63,11 +63,22 @@
   .caller > :global(.flag) { width: 2.75rem }
 }
 
+/* The greeting is a clue, so where it would be cut off it takes the flag's room. */
+@media (width < 24rem), (40rem <= width < 52rem), (68rem <= width < 75rem) and (height < 30rem) {
+  .call { gap: 0.5rem }
+  .caller > :global(.flag) { display: none }
+  .caller :is(h2, p) { font-size: 0.9rem }
+}
+
 @media (width < 40rem) {
   .call { flex-wrap: wrap; gap: 0.4rem }
-  .caller p { font-size: 0.9rem }
+  .caller :is(h2, p) { font-size: 0.9rem }
   .caller { flex-basis: 100%; height: 3.75rem; gap: 0.75rem }
-  .hop { flex: 1 }
+  .hop { flex: 1; padding-inline: 0 }
+}
+
+@media (height < 30rem) and (width < 40rem) {
+  .call { row-gap: 0 }
 }
 
 @media (prefers-reduced-motion: reduce) {

@@ -43,9 +43,12 @@
   .keys { display: none }
 }
 
+@media (width < 40rem), (height < 30rem) {
+  .start-bar p { font-size: 0.8rem }
+}
+
 @media (width < 40rem) {
   .start-bar { flex-wrap: wrap; gap: 0.5rem }
   .start-bar > div { flex-basis: 100% }
-  .start-bar p { font-size: 0.8rem }
   .start-bar .primary { flex: 1; padding-block: 0.5rem }
 }
