@@ -107,6 +107,19 @@ test "the tags and hearts are painted beneath the right bars" {
   expect colors_beneath(tab, 35.0, 34.0) == [chalk, blank, gold, blank, blank, blank, blank, blank]
 }
 
+test "on a tablet, a heart isn't cut short by the next bar's plate" {
+  set_time_limit(180s)
+  tab = start_show(frame_rate: 4)
+  wait(109s)
+  tab.resize(700, 600)
+  wait(250ms)
+
+  // Marzipania is third. Its gold heart is 30 pixels wide, and this row is clear of the number.
+  row = List.filled_by(70, x => hex(tab.color_at(css("canvas"), 240.0 + F64(x), 378.0)))
+  heart = (row.find(gold), row.find_last_where(color => color == gold))
+  expect heart is (some(left), some(right)) and right - left >= 26
+}
+
 // Reads one pixel for each bar, this far to the right of its middle and below the floor.
 fn colors_beneath(tab: BrowserTab, right: F64, down: F64) -> List<Text> {
   floor = tab.bounding_box(css("canvas")).height - 96.0
