@@ -1,6 +1,7 @@
 import test_tabs { BrowserTab, css, open_tab, wait }
 import ./helpers { color_on_chart, hex, standings, start_show }
 import ./paint/brush { boards, chalk, gold }
+import ./paint/chart { Chart }
 import ./rules/bouquets { hang_bouquets }
 import ./rules/countries { Country }
 
@@ -118,6 +119,35 @@ test "on a tablet, a heart isn't cut short by the next bar's plate" {
   row = List.filled_by(70, x => hex(tab.color_at(css("canvas"), 240.0 + F64(x), 378.0)))
   heart = (row.find(gold), row.find_last_where(color => color == gold))
   expect heart is (some(left), some(right)) and right - left >= 26
+}
+
+// Each plate hides whatever reaches onto it from the one beside it.
+test "at any width, the flag, name, heart and tag beneath a bar keep within its plate" {
+  set_time_limit(300s)
+  tab = start_show(frame_rate: 4)
+
+  // Balladia's public has given all five awards, and the bars are at rest.
+  wait(119s)
+  tab.click("Pause")
+  for width in [320, 360, 699, 700, 780, 850, 1280] {
+    tab.resize(width, 600)
+    wait(250ms)
+    expect (width, crowded_places(tab)) == (width, [])
+  }
+}
+
+// These are the places that have some paint in the last whole column of their plate.
+fn crowded_places(tab: BrowserTab) -> List<Int> {
+  box = tab.bounding_box(css("canvas"))
+  chart = Chart { width: box.width, height: box.height, ceiling: 100.0 }
+  rows = List.filled_by(
+    ((chart.height - chart.floor()) / 4.0).to_int_clamped() - 2,
+    i => chart.floor() + 8.0 + 4.0 * F64(i),
+  )
+  List.filled_by(8, place => place).filter(place => {
+    edge = chart.x(F64(place + 1)).floor() - 1.0
+    rows.any(y => hex(tab.color_at(css("canvas"), edge, y)) != boards)
+  })
 }
 
 // Reads one pixel for each bar, this far to the right of its middle and below the floor.
