@@ -55,6 +55,7 @@ const neighbor_green = "#8ff0b4"
 const house = "M0-6l7 6H4.5v6h-9V0H-7z"
 const microphone = "M-3-4a3 3 0 0 1 6 0v3a3 3 0 0 1-6 0zM-1 2h2v3h3v2h-8V5h3z"
 const heart = "M0 12L-11 1A7 7 0 0 1 0-8 7 7 0 0 1 11 1z"
+const heart_half_width = 13.0
 
 pub fn paint_clues(pen: Pen, chart: Chart, show: Show, bar: Bar) {
   x = chart.x(bar.middle())
@@ -64,7 +65,10 @@ pub fn paint_clues(pen: Pen, chart: Chart, show: Show, bar: Bar) {
 
   if reminder(show, bar.country) is some(points) {
     (across, down, scale) = if chart.is_small() { (11.0, 15.0, 0.85) } else { (35.0, 25.0, 1.2) }
-    placed(pen, x + across, chart.floor() + down, scale, () => {
+
+    // The next bar's plate would hide any of the heart that reached it.
+    room = chart.place_width() / 2.0 - heart_half_width * scale - 2.0
+    placed(pen, x + min(across, room), chart.floor() + down, scale, () => {
       shape(pen, heart, if points == 12 { gold } else { chalk })
       label(pen, "{points}", 0.0, 0.0, 11.0, ink)
     })
@@ -75,7 +79,7 @@ fn paint_tag(pen: Pen, chart: Chart, tag: Tag) {
   match tag {
     :voting => paint_pill(pen, chart, microphone, "voting", chalk)
     :neighbor => paint_pill(pen, chart, house, "neighbor", neighbor_green)
-    :given(points) => label(pen, "+{points}", 0.0, 0.0, 16.0, gold)
+    :given(points) => label(pen, "+{points}", 0.0, 0.0, min(chart.place_width() * 0.4, 16.0), gold)
   }
 }
 
