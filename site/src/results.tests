@@ -71,6 +71,18 @@ test "the closing chart traces the journey over the standings, as far as the sli
   expect has_feathers_in_row(tab, 16.0) and not has_feathers_in_row(tab, 0.0)
 }
 
+test "a ride along the floor isn't hidden by the final standings" {
+  set_time_limit(180s)
+
+  // Left alone, Douze is carried from the fourth place to the seventh on a bar that has no points.
+  tab = start_show(frame_rate: 4)
+  wait(201s)
+  traced = color_on_chart(tab, 5.3, 0.1, 132.0)
+  tab.type("Retrace your journey", "0")
+  wait(250ms)
+  expect color_on_chart(tab, 5.3, 0.1, 132.0) != traced
+}
+
 fn has_feathers_in_row(tab: BrowserTab, y: F64) -> Bool {
   any x in 30..46 { hex(tab.color_at(css("canvas"), F64(x), y)) == "#ffe14a" }
 }
