@@ -1,8 +1,7 @@
 import test_tabs { BrowserTab, TestColor, css, open_tab, wait }
 
-// Opens contest 7 and starts its show.
-pub fn start_show(frame_rate: Int = 20) -> BrowserTab {
-  tab = open_tab("/?contest=7")
+pub fn start_show(frame_rate: Int = 20, contest: Int = 7) -> BrowserTab {
+  tab = open_tab("/?contest={contest}")
   tab.set_frame_rate(frame_rate)
   tab.click("Start the show")
   tab

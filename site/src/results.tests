@@ -1,7 +1,8 @@
-import test_tabs { BrowserTab, css, wait }
+import test_tabs { BrowserTab, TestColor, css, wait }
 import ./helpers { color_on_chart, finish_show, hex, hold_key, start_show }
+import ./rules/contest { Seed }
 import ./rules/game { Game }
-import ./rules/journey { Journey, Spot }
+import ./rules/journey { Spot }
 import ./rules/mascot { Controls }
 import ./rules/timetable { show_ticks }
 
@@ -96,18 +97,18 @@ fn is_traced(tab: BrowserTab, place: F64, points: F64, ceiling: F64) -> Bool {
 // that journey lie on top of each other, so a gap in its line would show.
 const turn_ticks = 240
 
-fn zigzag_journey() -> Journey {
-  var game = Game(7)
+fn zigzag_game(contest: Seed) -> Game {
+  var game = Game(contest)
   while not game.show.is_over() {
     heading = if game.show.tick / turn_ticks % 2 == 0 { 1.0 } else { -1.0 }
     _ = game.advance(Controls { heading, hop: game.show.tick % turn_ticks == 0 })
   }
 
-  game.journey
+  game
 }
 
-fn zigzag_through_show() -> BrowserTab {
-  tab = start_show(frame_rate: 4)
+fn zigzag_through_show(contest: Seed) -> BrowserTab {
+  tab = start_show(frame_rate: 4, contest: contest)
   for turn in 0..show_ticks / turn_ticks {
     tab.press("space")
     hold_key(tab, if turn % 2 == 0 { "right" } else { "left" }, 2s)
@@ -118,7 +119,7 @@ fn zigzag_through_show() -> BrowserTab {
 
 test "every step of a winding journey is on the closing chart, and none before its time" {
   set_time_limit(300s)
-  (journey, tab) = (zigzag_journey(), zigzag_through_show())
+  (journey, tab) = (zigzag_game(7).journey, zigzag_through_show(7))
   wait(9s)
   expect tab.has_text(css(".verdict"), "You caught {journey.catches.size} of")
   expect tab.texts(css(".figures dd"))[0] == "{journey.rides.size}"
@@ -147,4 +148,41 @@ fn is_lit(tab: BrowserTab, spot: Spot, ceiling: F64) -> Bool {
     color = tab.color_at(css("canvas"), x + across, y + down)
     max(color.r, max(color.g, color.b)) > 150
   })
+}
+
+// A bright pixel might be the standings' own, so this compares the chart with and without the line.
+test "nothing on the closing chart hides a footprint" {
+  set_time_limit(10m)
+  (game, tab) = (zigzag_game(21), zigzag_through_show(21))
+  wait(9s)
+  ceiling = 1.2 * max(game.journey.peak(), F64(game.show.board.rows[0].total))
+
+  // Each is rounded to two pixels, since one look will do for those that are as close as that.
+  var hidden = Map
+    .of(game.journey.path, spot => {
+      (x, y) = (48.0 + spot.x * 112.5, 560.0 * (1.0 - spot.y / ceiling))
+      (((x / 2.0).to_int_clamped(), (y / 2.0).to_int_clamped()), (x, y))
+    })
+    .values()
+  expect hidden.size > 2000
+  for (across, down) in [(0.0, 0.0), (-1.0, 0.0), (1.0, 0.0), (0.0, -1.0), (0.0, 1.0)] {
+    pixels = hidden.map(((x, y)) => (x + across, y + down))
+    (bare, traced) =
+      (colors_when_traced(tab, 0, pixels), colors_when_traced(tab, show_ticks, pixels))
+    for i in reverse 0..pixels.size {
+      if contrast(bare[i], traced[i]) >= 50 { hidden.remove(i) }
+    }
+  }
+
+  expect hidden.size == 0
+}
+
+fn colors_when_traced(tab: BrowserTab, tick: Int, pixels: [(F64, F64)]) -> List<TestColor> {
+  tab.type("Retrace your journey", "{tick}")
+  wait(250ms)
+  pixels.map(((x, y)) => tab.color_at(css("canvas"), x, y))
+}
+
+fn contrast(a: TestColor, b: TestColor) -> Int {
+  max((a.r - b.r).abs(), max((a.g - b.g).abs(), (a.b - b.b).abs()))
 }
