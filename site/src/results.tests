@@ -165,7 +165,9 @@ test "nothing on the closing chart hides a footprint" {
     })
     .values()
   expect hidden.size > 2000
-  for (across, down) in [(0.0, 0.0), (-1.0, 0.0), (1.0, 0.0), (0.0, -1.0), (0.0, 1.0)] {
+
+  // Where the line crosses an outline of its own color, it shows by its dark edge, just beside it.
+  for (across, down) in [0.0, -1.0, 1.0, -2.0, 2.0].flat_map(far => [(far, 0.0), (0.0, far)])[1..] {
     pixels = hidden.map(((x, y)) => (x + across, y + down))
     (bare, traced) =
       (colors_when_traced(tab, 0, pixels), colors_when_traced(tab, show_ticks, pixels))

@@ -34,9 +34,12 @@ pub fn paint_closing(pen: Pen, chart: Chart, game: Game, traced: Tick) {
   pen.fill_style = faded(ink, 0.4)
   pen.fill_rect(0, 0, chart.width, chart.floor())
   paint_grid(pen, chart)
-  paint_path(pen, chart, journey.path)
   paint_outlines(pen, chart, game.show)
   paint_crown(pen, chart, game)
+
+  // A dark edge lets the line show where it runs along an outline of its own color.
+  stroke_path(pen, chart, journey.path, faded(ink, 0.5), 3.3 * chart.sprite_scale())
+  paint_path(pen, chart, journey.path)
   if traced < show_ticks {
     stroke_path(
       pen,

@@ -51,7 +51,7 @@ spec fn is_total_of(row: Row, text: Str, x: F64, chart: Chart, show: Show) -> Bo
   text == "{row.total}" and identical(x, chart.x(bar_of(show, row.country).middle()))
 }
 
-// These keep the standings readable, however much is drawn over them.
+// These keep the standings readable once the bars are dimmed.
 pub fn paint_outlines(pen: Pen, chart: Chart, show: Show) {
   pen.line_width = 3
   for bar in all_bars(show) {
