@@ -33,3 +33,27 @@ test "a neighborly greeting means that the twelve goes next door" (seed: Seed, c
   twelve = show.ballot().top_award()
   expect neighborly_greetings.has(greeting(show)) == borders(twelve.from, twelve.to)
 }
+
+test "at any moment, the tags, hearts and notes are just those that the ballots call for" (
+  seed: Seed,
+  moment: u8,
+) {
+  (seconds, ballots) = (Int(moment) % 192, Contest(seed).ballots)
+  (show, call) = (show_at(seconds, seed: seed), seconds / 12)
+  landed = [1.6, 2.8, 4.7, 7.0, 9.6].count(at => at <= F64(seconds % 12))
+  for country in Country.all {
+    given = ballots[call].awards[..landed].first_where(award => award.to == country)?.points
+    expect given.map(points => Tag.given(points))
+      == if tag(show, country) is some(:given(_)) { tag(show, country) } else { none }
+    expect (tag(show, country) == :voting) == (country == ballots[call].voter)
+
+    own_jury = ballots.find_where(it => it.voter == country) else panic("every jury votes")
+    is_heard = own_jury < call or (own_jury == call and landed == 5)
+    expect note_on(show, country)?.favorite
+      == if is_heard { some(ballots[own_jury].awards[4].to) } else { none }
+
+    callers_jury = ballots.first_where(it => it.voter == ballots[call].voter) else panic("it votes")
+    recalled = callers_jury.awards[3..].first_where(award => award.to == country)?.points
+    expect reminder(show, country) == if call >= 8 { recalled } else { none }
+  }
+}

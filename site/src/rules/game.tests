@@ -57,6 +57,32 @@ test "wild play changes no vote, never leaves the stage, and catches nothing wit
   expect game.show.board == show.board
 }
 
+test "the bar that Douze stands on throws her when it wins points, and otherwise keeps her on top" (
+  seed: Seed,
+  places: [u8; 16],
+) {
+  var game = Game(seed), rested = 0
+  while game.show.call() < 4 {
+    // She makes for a new spot every three seconds, and then lets go.
+    spot = (F64(places[game.show.tick / 360] % 80) + 0.5) / 10.0
+    heading = if game.show.tick % 360 < 150 { game.mascot.heading_toward(spot) } else { 0.0 }
+    was = copy game.mascot
+    cues = game.advance(Controls { heading })
+    :standing(country) = was.motion else continue
+    if heading != 0.0 or was.speed != 0.0 { continue }
+    rested += 1
+    is_due = cues.any(cue => cue is :awarded(award) and award.to == country and award.points > 1)
+    expect cues.any(cue => cue is :thrown(_, _)) == is_due
+    if is_due {
+      expect game.mascot.peak() > F64(game.show.board.total(country)) + 10.0
+    } else {
+      expect game.mascot.motion == was.motion and game.mascot.y == bar_of(game.show, country).height
+    }
+  }
+
+  expect rested > 0
+}
+
 test "each bouquet is either caught once or hoisted away" {
   var game = Game(5), missed = 0
   while not game.show.is_over() {
