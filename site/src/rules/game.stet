@@ -27,6 +27,7 @@ pub type Game {
 
 pub fn Game.new(seed: Seed) -> Game {
   claim identical(result.show, Show(Contest(seed))) and result.score() == 0
+  claim identical(result.journey.path[0], Spot { tick: 0, x: result.mascot.x, y: result.mascot.y })
 
   mascot = Mascot { x: starting_x }
   var journey = Journey {}
