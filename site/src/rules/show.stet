@@ -81,7 +81,9 @@ pub fn Show.announced(self, call: Size) -> [Award] {
   claim if call < ballot_count { result == @contest.ballots[call].awards[..result.size] }
   claim every award in result { @board.awards.has(award) }
   claim if call < ballot_count {
-    every i in 0..scale.size { (i < result.size) == (call * scale.size + i < @board.awards.size) }
+    every i in 0..scale.size {
+      (i < result.size) == (call * scale.size + i < @board.awards.size)
+    }
   }
 
   landed = @board.awards.size

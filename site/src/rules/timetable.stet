@@ -14,8 +14,11 @@ pub type Tick = Int where 0 <= it <= show_ticks
 // These are the ticks of a call at which its awards land. The bigger ones keep us waiting longer.
 const landings: [Int; scale.size] = [192, 336, 564, 840, 1152]
 
-// The night's awards are numbered from 0, in the order that they're announced.
-pub fn landing_tick(award_number: Size) -> Int {
+// The night's awards are numbered from 0, in the order that they're announced. The number after the
+// last is allowed, and its time never comes.
+pub type AwardNumber = Int where 0 <= it <= ballot_count * scale.size
+
+pub fn landing_tick(award_number: AwardNumber) -> Int {
   award_number / scale.size * call_ticks + landings[award_number % scale.size]
 }
 
