@@ -8,6 +8,17 @@ A platform game that's played on a song contest's live bar chart. Eight invented
 
 It's written in Stet, and needs Node 22.15 or later. Stet's pages are experimental, and this one has been tried only in Chromium.
 
+## Questions for the owner
+
+The spec doesn't settle these, so each is left as it was built.
+
+- **Should a tie for first be shared?** About 3 contests in 100 end in one, such as contest 21. The country that got there first has the crown and is said to win, and the other is listed second.
+- **Should all 96 bouquets be within reach?** When the leader is far ahead of everyone that a call favors, even a timed hop can't reach the highest. By height alone, that's about one bouquet a contest, and at most ten in each of the first 5,000. They could hang lower for such a call.
+- **Should a reload keep the game?** It keeps only your best, so a show that's under way or an unsaved closing chart is lost. Start over and Leave don't ask first.
+- **Should the closing chart appear at once for someone who prefers less motion?** It unrolls for eight seconds, though the rehearsal stands still for them.
+- **May the picture be crowded?** Douze hides the total of a short bar while she stands on it, and a very short window cuts off the top of the highest bouquet. That total could move aside, and the axis could stretch further.
+- **Should Hop answer a click?** It answers a finger or a mouse going down, and not Enter or an assistive tool that sends only a click. A keyboard has Space.
+
 ## How to play
 
 | | Keyboard | Mouse or finger |
@@ -20,6 +31,7 @@ It's written in Stet, and needs Node 22.15 or later. Stet's pages are experiment
 - A bigger award throws you higher, and a hop just before it lands adds to that. One point is only a nudge, so you stay on and ride the bar.
 - Five countries favor their neighbors, and three their faraway friends. A caller's greeting says which, and a green house marks its neighbors. When its public votes, hearts mark the bars that its jury gave 8 and 12.
 - A contest's number is its seed, so `?contest=7` has the same votes and bouquets for everyone. Without a number you get the contest of the day, by UTC. The browser keeps your best for each.
+- Of two held keys, or two fingers on the stage, the newer steers, and the older takes over when that's let go.
 
 ## The rules that it keeps
 
@@ -31,9 +43,10 @@ These are proved, for every seed and whatever the player does. Each says where i
 - **The mascot changes no vote.** Each tick leaves the show just as it would be with no mascot.
 - **Bars sort by total, and tied countries keep their earlier order,** which is their order before the latest award. Nobody is overtaken by a country that didn't get that award. The bars set off from where they stood, and have come to rest in their new order before the next award lands.
 - **Changes of rank are moving platforms.** On each tick, a mascot that's standing on a bar or climbing it goes sideways as far as that bar does, plus what she runs, up to the edge of the stage. That she keeps her footing and rises with it is only tested.
-- **The closing chart traces the whole journey.** The journey has her position at every fourth tick, from the first to the last, and no footprint changes later. With the slider at its end, every step from one footprint to the next is handed to the function that strokes the line. The stroke itself is only tested.
+- **The closing chart traces the whole journey.** The journey has her position at every fourth tick, from the first to the last, and no footprint changes later. With the slider at its end, every step from one footprint to the next is handed to the function that strokes the line. The stroke itself, and that the standings don't hide it, are only tested.
 - **The mascot stays in view.** On a canvas that's at least 160 pixels tall, the axis can always be stretched to leave 50 of her own pixels above her feet, and `Chart.with_room_at` does so, for heights up to 10,000 points. That the page asks for this on each frame, and that she fits in that room, are only tested.
 - **The clues give nothing away.** A tag's points, a heart or a note shows only an award that has landed, and a note's leaning and a neighbor's tag are true. That the points, hearts and notes appear when they should is only tested.
+- The number that's chosen for a day's rehearsal isn't that of any contest of the day within a century. That the page rehearses that number, and not today's or tomorrow's, is only tested.
 - No more bouquets are caught than have been lowered.
 - Entering a score in the records never lowers a best, or changes another contest's.
 
@@ -41,11 +54,12 @@ These are only tested.
 
 - A seed gives the same friendships, votes and bouquets every time, and five countries favor their neighbors.
 - The bars move smoothly, and the show keeps the same time at 5, 60 and 144 frames a second.
-- Running, climbing, landing, throwing and catching, and where the bouquets hang.
+- Running, climbing, landing, throwing and catching, and where the bouquets hang. On any seed, the bar that she stands on throws her when it wins more than one point, and otherwise keeps her on top.
 - The axis aims above the whole of a throw from its start, and above the bouquets.
 - The greetings and the map are true, and the table's Jury and Public columns add up to its totals.
 - It pays to learn who favors their neighbors. Over four contests, a simulated player who knows catches at least a quarter more than one who doesn't.
-- What the page shows. Tests in Chromium play whole shows of contest 7, and read the bars, the clues, the bouquets and the mascot from the canvas's pixels. One looks for each step of a winding journey on the closing chart, and another reads every total that's written on the canvas, frame by frame.
+- What the page shows. Tests in Chromium play whole shows of contest 7, and read the bars, the clues, the bouquets and the mascot from the canvas's pixels. One looks for each step of a winding journey on the closing chart, and another reads every total that's written on the canvas, frame by frame. A third plays contest 21, and compares its closing chart with and without the journey at each footprint.
+- Nothing in the header or the caption is cut off, in a range of windows from 320 by 320 up, and what's beneath a bar keeps to its own place.
 - The keys, the pointer, touch, pausing, saving and sharing, and that a rehearsal sets no record.
 
 None of these rules rests on a check at run time. An index or a sum that the compiler hasn't proved safe is checked as it runs, so it isn't proved that the page never panics. The tests read the canvas's text on its way to the browser, so how legible it is was checked only by eye. The sound runs in the tests, but nobody has listened to it.
