@@ -13,7 +13,7 @@ It's written in Stet, and needs Node 22.15 or later. Stet's pages are experiment
 The spec doesn't settle these, so each is left as it was built.
 
 - **Should a tie for first be shared?** About 3 contests in 100 end in one, such as contest 21. The country that got there first has the crown and is said to win, and the other is listed second.
-- **Should all 96 bouquets be within reach?** When the leader is far ahead of everyone that a call favors, even a timed hop can't reach the highest. By height alone, that's about one bouquet a contest, and at most ten in each of the first 5,000. They could hang lower for such a call.
+- **Should all 96 bouquets be within reach?** When the leader is far ahead of everyone that a call favors, even a timed hop can't reach the highest. By height alone, that's no more than one bouquet a contest on average, and ten at worst, over the first 5,000. They could hang lower for such a call.
 - **Should a reload keep the game?** It keeps only your best, so a show that's under way or an unsaved closing chart is lost. Start over and Leave don't ask first.
 - **Should the closing chart appear at once for someone who prefers less motion?** It unrolls for eight seconds, though the rehearsal stands still for them.
 - **May the picture be crowded?** Douze hides the total of a short bar while she stands on it, and a very short window cuts off the top of the highest bouquet. That total could move aside, and the axis could stretch further.
