@@ -12,9 +12,6 @@ It's written in Stet, and needs Node 22.15 or later. Stet's pages are experiment
 
 The spec doesn't settle these, so each is left as it was built.
 
-- **Should a tie for first be shared?** About 3 contests in 100 end in one, such as contest 21. The country that got there first has the crown and is said to win, and the other is listed second.
-- **Should all 96 bouquets be within reach?** When the leader is far ahead of everyone that a call favors, even a timed hop can't reach the highest. By height alone, that's no more than one bouquet a contest on average, and ten at worst, over the first 5,000. They could hang lower for such a call.
-- **Should a reload keep the game?** It keeps only your best, so a show that's under way or an unsaved closing chart is lost. Start over and Leave don't ask first.
 - **Should the closing chart appear at once for someone who prefers less motion?** It unrolls for eight seconds, though the rehearsal stands still for them.
 - **May the picture be crowded?** Douze hides the total of a short bar while she stands on it, and a very short window cuts off the top of the highest bouquet. That total could move aside, and the axis could stretch further.
 - **Should Hop answer a click?** It answers a finger or a mouse going down, and not Enter or an assistive tool that sends only a click. A keyboard has Space.
@@ -30,7 +27,10 @@ The spec doesn't settle these, so each is left as it was built.
 - Each country votes twice, by its jury and later by its public, and gives 1, 3, 5, 8 and 12 points. That's sixteen calls in a little over three minutes, with six fresh bouquets for each.
 - A bigger award throws you higher, and a hop just before it lands adds to that. One point is only a nudge, so you stay on and ride the bar.
 - Five countries favor their neighbors, and three their faraway friends. A caller's greeting says which, and a green house marks its neighbors. When its public votes, hearts mark the bars that its jury gave 8 and 12.
+- A runaway leader may put some bouquets out of reach, even of a timed hop. By height alone, that's no more than one a contest on average, and ten at worst, over the first 5,000.
+- A tie for first has one winner, the country that got there first, which alone has the crown and first place. A sentence under the heading names all who share the top total. A tie lower down gets none.
 - A contest's number is its seed, so `?contest=7` has the same votes and bouquets for everyone. Without a number you get the contest of the day, by UTC. The browser keeps your best for each.
+- A reload keeps only the bests, so a show that's under way or an unsaved closing chart is lost. Start over and Leave don't ask first.
 - Of two held keys, or two fingers on the stage, the newer steers, and the older takes over when that's let go.
 
 ## The rules that it keeps
