@@ -107,13 +107,16 @@ fn zigzag_game(contest: Seed) -> Game {
   game
 }
 
-fn zigzag_through_show(contest: Seed) -> BrowserTab {
-  tab = start_show(frame_rate: 4, contest: contest)
+fn zigzag(tab: BrowserTab) {
   for turn in 0..show_ticks / turn_ticks {
     tab.press("space")
     hold_key(tab, if turn % 2 == 0 { "right" } else { "left" }, 2s)
   }
+}
 
+fn zigzag_through_show(contest: Seed) -> BrowserTab {
+  tab = start_show(frame_rate: 4, contest: contest)
+  zigzag(tab)
   tab
 }
 
@@ -187,4 +190,21 @@ fn colors_when_traced(tab: BrowserTab, tick: Int, pixels: [(F64, F64)]) -> List<
 
 fn contrast(a: TestColor, b: TestColor) -> Int {
   max((a.r - b.r).abs(), max((a.g - b.g).abs(), (a.b - b.b).abs()))
+}
+
+test "the same keys give the same standings, catches and journey on a small, calm screen" {
+  set_time_limit(300s)
+  game = zigzag_game(7)
+  tab = start_show(frame_rate: 4)
+  tab.resize(568, 320)
+  tab.set_reduced_motion(true)
+  zigzag(tab)
+  wait(1s)
+  expect tab.texts(css("tbody td:last-child")) == game.show.board.rows.map(row => "{row.total}")
+  expect tab.has_text(css(".verdict"), "You caught {game.score()} of")
+  expect tab.texts(css(".figures dd")) == [
+    "{game.journey.rides.size}",
+    "{game.journey.twelves_ridden()} of 16",
+    "{game.journey.peak().to_fixed(0)} pts",
+  ]
 }

@@ -123,3 +123,35 @@ test "a bar carries its rider, whether it overtakes or is overtaken" {
 
   expect game.mascot.x.is_near(to, 1e-6) and game.mascot.y == height
 }
+
+// These figures were recorded from the game, so that no change to it goes unnoticed. The sums stand
+// for the moment of each catch, and for every footprint.
+test "the same contest, played the same way, gives the votes, catches and journey that it always has" {
+  set_time_limit(120s)
+  (seed, totals, catches, footprints) = each(
+    (
+      5,
+      "DIS 89 GLI 83 MAR 64 YOD 60 BAL 49 KAZ 47 TRE 38 FJO 34",
+      (77, 888_580),
+      "24481.829 269445.929",
+    ),
+    (
+      21,
+      "FJO 82 BAL 82 TRE 65 YOD 63 MAR 59 GLI 50 DIS 37 KAZ 26",
+      (89, 1_029_719),
+      "23907.361 275894.121",
+    ),
+    (
+      40,
+      "MAR 111 TRE 111 FJO 67 YOD 48 BAL 47 GLI 40 DIS 26 KAZ 14",
+      (62, 651_759),
+      "21852.492 295515.148",
+    ),
+  )
+  game = play(seed, it => Controls { ..autopilot(it), hop: it.show.tick % 300 == 0 })
+  path = game.journey.path
+  expect game.show.board.rows.map(row => "{row.country.code} {row.total}").join(" ") == totals
+  expect (game.score(), game.journey.catches.sum(spot => Int(spot.tick))) == catches
+  expect "{path.sum(spot => spot.x).to_fixed(3)} {path.sum(spot => spot.y).to_fixed(3)}"
+    == footprints
+}
