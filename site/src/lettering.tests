@@ -6,13 +6,13 @@ import ./rules/countries { Country }
 
 with test_tabs, Lettering = InvisibleInk {}
 
-pub data InvisibleInk {}
+type InvisibleInk {}
 
-pub InvisibleInk is Lettering {
+InvisibleInk is Lettering {
   fn write(self, _pen: Pen, _text: Str, _x: F64, _y: F64) {}
 }
 
-pub data Writing { text: Text, x: F64, y: F64 }
+data Writing { text: Text, x: F64, y: F64 }
 
 fn written_since(start: Size) -> List<Writing> {
   Lettering.write.calls[start..].map(call => Writing {
@@ -23,7 +23,7 @@ fn written_since(start: Size) -> List<Writing> {
 }
 
 // A wait may cover several frames, so this stops where the first thing is written again.
-pub fn read_frame() -> List<Writing> {
+fn read_frame() -> List<Writing> {
   start = Lettering.write.calls.size
   wait(250ms)
   written = written_since(start)

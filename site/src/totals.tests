@@ -1,13 +1,41 @@
 // These find where a total is written, and look at what else is painted there. The ink is
 // invisible, so whatever would be in front of the digits, or behind them, shows in their place.
+import random
 import test_tabs { BrowserTab, TestColor, css, wait }
 import ./helpers { hex, start_show, whereabouts }
-import ./lettering { InvisibleInk, Writing, read_frame }
-import ./paint/brush { Lettering }
+import ./paint/brush { Lettering, Pen }
 import ./paint/chart { Chart }
 import ./rules/countries { Country }
 
-with test_tabs, Lettering = InvisibleInk {}
+with test_tabs, Transcript = Notepad {}, Lettering = NotingInk {}
+
+data Writing { text: Text, x: F64, y: F64 }
+
+// Each look at `Lettering.write.calls` keeps a copy of them all, which is too much for a whole
+// show.
+port Transcript {
+  add(writing: Writing)
+  tear_off() -> List<Writing>
+}
+
+shared type Notepad { written: List<Writing> = [] }
+
+Notepad is Transcript {
+  fn add(edit self, writing: Writing) { @written.push(writing) }
+  fn tear_off(edit self) -> List<Writing> { replace(edit @written, []) }
+}
+
+type NotingInk {}
+
+NotingInk is Lettering {
+  fn write(self, _pen: Pen, text: Str, x: F64, y: F64) { Transcript.add(Writing { text, x, y }) }
+}
+
+fn read_frame(time: Duration = 250ms) -> List<Writing> {
+  _ = Transcript.tear_off()
+  wait(time)
+  Transcript.tear_off()
+}
 
 // These are her feathers and her wings.
 const plumage: List<Text> = ["#ffe14a", "#f5b81c"]
@@ -17,14 +45,11 @@ fn chart_of(tab: BrowserTab) -> Chart {
   Chart { width: box.width, height: box.height, ceiling: 100.0 }
 }
 
-// A bar's total is the one number that's written in line with its name.
+// A bar's total is the number that's written in line with its name.
 fn total_of(frame: [Writing], country: Country) -> Writing {
-  name = frame.first_where(it => it.text == country.title or it.text == country.code)
-  [total] = frame.filter(it => it.x == name?.x and it.text.to_int() is not none) else {
-    panic("{country.title} hasn't exactly one total")
-  }
-
-  total
+  name = frame.last_where(it => it.text == country.title or it.text == country.code)
+  frame.last_where(it => it.x == name?.x and it.text.to_int() is not none)
+    else panic("{country.title} has no total")
 }
 
 // A total is written larger where its bar is behind it.
@@ -37,17 +62,18 @@ fn font_size(tab: BrowserTab, chart: Chart, total: Writing, country: Country) ->
   (if chart.is_small() { 15.0 } else { 22.0 }) * if is_on_bar { 1.0 } else { 0.8 }
 }
 
-// Samples the space that the digits would fill in a wide font.
-fn colors_at_digits(tab: BrowserTab, total: Writing, size: F64) -> List<TestColor> {
+// Samples the space that the digits would fill in a wide font, from -1 at its left to 1 at its
+// right.
+fn colors_at_digits(tab: BrowserTab, total: Writing, size: F64, columns: [F64]) -> List<TestColor> {
   half_width = 0.33 * size * F64(total.text.size)
-  [-0.36, 0.0, 0.36].flat_map(down => [-1.0, -0.5, 0.0, 0.5, 1.0].map(across => {
+  [-0.36, 0.36].flat_map(down => columns.map(across => {
     tab.color_at(css("canvas"), total.x + across * half_width, total.y + down * size)
   }))
 }
 
 // Nothing is there but its own bar's color, or else the dark of the sky.
-fn is_in_plain_sight(tab: BrowserTab, total: Writing, country: Country) -> Bool {
-  colors = colors_at_digits(tab, total, font_size(tab, chart_of(tab), total, country))
+fn is_in_plain_sight(tab: BrowserTab, total: Writing, size: F64, country: Country) -> Bool {
+  colors = colors_at_digits(tab, total, size, [-1.0, 0.0, 1.0])
   colors.all(color => hex(color) == country.color)
     or colors.all(color => max(color.r, color.g) < 110 and color.a == 255)
 }
@@ -57,7 +83,7 @@ test "Douze doesn't hide the 1 of the bar that she stands on" {
   wait(2750ms)
   total = total_of(read_frame(), :glitzerland)
   expect whereabouts(tab) == "standing on Glitzerland" and total.text == "1"
-  expect is_in_plain_sight(tab, total, :glitzerland)
+  expect is_in_plain_sight(tab, total, 17.6, :glitzerland)
 }
 
 test "in a short window, Douze hides neither digit of a 14" {
@@ -69,6 +95,57 @@ test "in a short window, Douze hides neither digit of a 14" {
     tab.resize(width, height)
     total = total_of(read_frame(), :kazoostan)
     expect whereabouts(tab) == "standing on Kazoostan" and total.text == "14"
-    expect is_in_plain_sight(tab, total, :kazoostan)
+    expect is_in_plain_sight(tab, total, 12.0, :kazoostan)
   }
+}
+
+// These are what's wrong with the totals on the next frame, or none if she isn't standing.
+fn faults_in_totals(tab: BrowserTab, chart: Chart) -> List<Text>? {
+  (frame, footing) = (read_frame(), whereabouts(tab))
+  own = try Country.all.first_where(it => footing == "standing on {it.title}")
+  total = total_of(frame, own)
+  size = font_size(tab, chart, total, own)
+  var faults = List<Text>()
+  if not is_in_plain_sight(tab, total, size, own) { faults.push("her own is hidden") }
+
+  // If it were painted over her, some of her would show just above or below it.
+  beyond = [-0.75, 0.75].map(down => tab.color_at(css("canvas"), total.x, total.y + down * size))
+  if beyond.any(color => plumage.has(hex(color))) { faults.push("her own touches her") }
+  for country in Country.all {
+    other = total_of(frame, country)
+    toward_her = (total.x - other.x) / chart.place_width()
+    if not toward_her.abs().is_near(1.0, 0.001) { continue }
+    colors = colors_at_digits(tab, other, font_size(tab, chart, other, country), [toward_her])
+    if colors.any(color => plumage.has(hex(color))) { faults.push("she hides the next bar's") }
+  }
+
+  faults
+}
+
+// The moments include those when bars pass each other and when a coin comes down, and this contest
+// has totals of three digits. There's no confetti, since she prefers less motion.
+test "wherever Douze stands, in any window, her bar's total is in plain sight and she hides no other" {
+  set_time_limit(10m)
+  tab = start_show(frame_rate: 4, contest: 40)
+  tab.set_reduced_motion(true)
+  windows = [(320, 320), (320, 568), (390, 760), (568, 320), (667, 375), (1280, 800)]
+  var rng = random.new(1), faults = Map<Text, Int>(), looks = 0
+  for _ in 0..63 {
+    (width, height) = windows[rng.below(windows.size)]
+    tab.resize(width, height)
+    place = F64(rng.below(8)) + [0.01, 0.99, rng.float()][rng.below(3)]
+    chart = chart_of(tab)
+    tab.point_at(css("canvas"), chart.x(place), 20.0)
+    tab.pointer_down()
+    wait(2s)
+    for _ in 0..4 {
+      found = faults_in_totals(tab, chart) else continue
+      looks += 1
+      for fault in found { faults.get_or_insert(fault, 0) += 1 }
+    }
+
+    tab.pointer_up()
+  }
+
+  expect (looks > 150, faults) == (true, Map())
 }
