@@ -13,7 +13,7 @@ It's written in Stet, and needs Node 22.15 or later. Stet's pages are experiment
 The spec doesn't settle these, so each is left as it was built.
 
 - **Should the closing chart appear at once for someone who prefers less motion?** It unrolls for eight seconds, though the rehearsal stands still for them.
-- **May the picture be crowded?** Douze hides the total of a short bar while she stands on it, and a very short window cuts off the top of the highest bouquet. That total could move aside, and the axis could stretch further.
+- **May the picture be crowded?** A very short window cuts off the top of the highest bouquet. The axis could stretch further.
 - **Should Hop answer a click?** It answers a finger or a mouse going down, and not Enter or an assistive tool that sends only a click. A keyboard has Space.
 
 ## How to play
@@ -27,6 +27,7 @@ The spec doesn't settle these, so each is left as it was built.
 - Each country votes twice, by its jury and later by its public, and gives 1, 3, 5, 8 and 12 points. That's sixteen calls in a little over three minutes, with six fresh bouquets for each.
 - A bigger award throws you higher, and a hop just before it lands adds to that. One point is only a nudge, so you stay on and ride the bar.
 - Five countries favor their neighbors, and three their faraway friends. A caller's greeting says which, and a green house marks its neighbors. When its public votes, hearts mark the bars that its jury gave 8 and 12.
+- Douze never hides the total of the bar that she stands on. If the bar is too short to hold it, it goes over her head, on a signpost in the bar's color. It's in front of any coin, bouquet or passing bar, though confetti may fall across it. On a narrow screen she goes behind the next bar's total where she'd overlap it. She may pass in front of a total while she's in the air or climbing.
 - A runaway leader may put some bouquets out of reach, even of a timed hop. By height alone, that's no more than one a contest on average, and ten at worst, over the first 5,000.
 - A tie for first has one winner, the country that got there first, which alone has the crown and first place. A sentence under the heading names all who share the top total. A tie lower down gets none.
 - A contest's number is its seed, so `?contest=7` has the same votes and bouquets for everyone. Without a number you get the contest of the day, by UTC. The browser keeps your best for each.
@@ -45,6 +46,7 @@ These are proved, for every seed and whatever the player does. Each says where i
 - **Changes of rank are moving platforms.** On each tick, a mascot that's standing on a bar or climbing it goes sideways as far as that bar does, plus what she runs, up to the edge of the stage. That she keeps her footing and rises with it is only tested.
 - **The closing chart traces the whole journey.** The journey has her position at every fourth tick, from the first to the last, and no footprint changes later. With the slider at its end, every step from one footprint to the next is handed to the function that strokes the line. The stroke itself, and that the standings don't hide it, are only tested.
 - **The mascot stays in view.** On a canvas that's at least 160 pixels tall, the axis can always be stretched to leave 50 of her own pixels above her feet, and `Chart.with_room_at` does so, for heights up to 10,000 points. That the page asks for this on each frame, and that she fits in that room, are only tested.
+- **The total of her bar is clear of her.** On a canvas that's at least 160 pixels tall, the place that's chosen for it is on the stage, and is either below her feet or at least 43 of her own pixels above them. Its sign is written there, in line with the bar. That the sign goes to the bar that she's on, that she fits in those pixels, and that nothing else covers it are only tested.
 - **The clues give nothing away.** A tag's points, a heart or a note shows only an award that has landed, and a note's leaning and a neighbor's tag are true. That the points, hearts and notes appear when they should is only tested.
 - The number that's chosen for a day's rehearsal isn't that of any contest of the day within a century. That the page rehearses that number, and not today's or tomorrow's, is only tested.
 - No more bouquets are caught than have been lowered.
@@ -58,6 +60,8 @@ These are only tested.
 - The axis aims above the whole of a throw from its start, and above the bouquets.
 - The greetings and the map are true, and the table's Jury and Public columns add up to its totals.
 - It pays to learn who favors their neighbors. Over four contests, a simulated player who knows catches at least a quarter more than one who doesn't.
+- The total of her bar keeps still as she runs and hops, and she hides no neighbor's while she stands. One test looks at about a hundred moments of a show, in six windows.
+- Three recorded games still give the same votes, catches and journey, and the same keys give the same figures on a small screen.
 - What the page shows. Tests in Chromium play whole shows of contest 7, and read the bars, the clues, the bouquets and the mascot from the canvas's pixels. One looks for each step of a winding journey on the closing chart, and another reads every total that's written on the canvas, frame by frame. A third plays contest 21, and compares its closing chart with and without the journey at each footprint.
 - Nothing in the header or the caption is cut off, in a range of windows from 320 by 320 up, and what's beneath a bar keeps to its own place.
 - The keys, the pointer, touch, pausing, saving and sharing, and that a rehearsal sets no record.

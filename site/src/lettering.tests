@@ -50,9 +50,9 @@ test "the first call's names, totals, tags, coin and axis read true" {
     "Balladia 0", "Discovia 0",
   ]
 
-  // Each tag follows its own bar's name and total. The last number is on the coin.
+  // Each tag follows its own bar's name and total. Last come the coin and Douze's own total.
   expect in_order(frame.filter(it => it.x != 24.0))
-    == "Kazoostan 3 +3 Fjordania 1 +1 Marzipania 0 neighbor Upper Yodel 0 Glitzerland 0 Balladia 0 voting Discovia 0 neighbor San Tremolo 5 +5 8"
+    == "Kazoostan 3 +3 Fjordania 1 +1 Marzipania 0 neighbor Upper Yodel 0 Glitzerland Balladia 0 voting Discovia 0 neighbor San Tremolo 5 +5 8 0"
 
   // The axis has 81 points in its 560 pixels.
   axis = frame.filter(it => it.x == 24.0)
@@ -82,18 +82,27 @@ fn running_totals() -> List<List<Text>> {
   boards
 }
 
-// A bar's total is written just after its code, and in line with it. Repeated frames are left out.
+// A bar's total is in line with its code, and is written just after it, or else at the end of the
+// frame. Repeated frames are left out.
 fn painted_totals(written: [Writing]) -> List<List<Text>> {
-  var bars = List<Text>(), boards = List<List<Text>>()
-  for i in 1..written.size {
-    (name, total) = (written[i - 1], written[i])
-    if name.x == total.x and Country.all.any(country => country.code == name.text) {
-      bars.push("{name.text} {total.text}")
-    }
-  }
+  names = List
+    .filled_by(written.size, i => i)
+    .filter(i => Country.all.any(country => country.code == written[i].text))
+  var boards = List<List<Text>>()
+  for first in 0..names.size by 8 {
+    end = names.get(first + 8) else written.size
+    board = names[first..first + 8].map(i => {
+      is_total = written[i + 1].x == written[i].x and not names.has(i + 1)
+      total = if is_total {
+        written[i + 1].text
+      } else {
+        written[i + 1..end].last_where(it => it.x == written[i].x)?.text else "nothing"
+      }
 
-  for frame in bars.chunks(8) {
-    if boards.last() != frame.sorted() { boards.push(frame.sorted()) }
+      "{written[i].text} {total}"
+    })
+
+    if boards.last() != board.sorted() { boards.push(board.sorted()) }
   }
 
   boards
@@ -113,10 +122,11 @@ test "every frame of a show has each bar's own total, and so does the closing ch
   tab.click("Start the show")
   start = Lettering.write.calls.size
 
-  // Balladia's public is about to vote, so hearts recall its jury's 8 and 12. The coin has a 1.
+  // Balladia's public is about to vote, so hearts recall its jury's 8 and 12. The coin has a 1,
+  // and Douze stands on Balladia.
   wait(108750ms)
   expect in_order(read_frame().filter(it => it.x != 13.0))
-    == "KAZ 42 MAR 32 12 GLI 32 TRE 31 YOD 27 FJO 21 BAL 11 DIS 65 8 1"
+    == "KAZ 42 MAR 32 12 GLI 32 TRE 31 YOD 27 FJO 21 BAL DIS 65 8 1 11"
   wait(84s)
   expect painted_totals(written_since(start)) == running_totals()
   tab.type("Retrace your journey", "23040")

@@ -34,6 +34,14 @@ test "each bar is painted at its place, in its color, and as tall as its total" 
   expect across_total.any(color => color.g < 60) and across_total.any(color => color.g > 200)
 }
 
+test "the total of a short bar is over Douze's head, in dark ink on the bar's own color" {
+  tab = start_show(frame_rate: 4, contest: 42)
+  wait(3s)
+  across_sign = List.filled_by(20, i => tab.color_at(css("canvas"), 94.0 + F64(i), 492.0))
+  expect [across_sign[0], across_sign[19]].all(color => hex(color) == Country.glitzerland.color)
+  expect across_sign.any(color => color.b < 70)
+}
+
 test "two bars are painted on their way past each other, with Douze on hers" {
   set_time_limit(120s)
   tab = start_show(frame_rate: 20)

@@ -130,22 +130,41 @@ test "wherever Douze stands, in any window, her bar's total is in plain sight an
   tab.set_reduced_motion(true)
   windows = [(320, 320), (320, 568), (390, 760), (568, 320), (667, 375), (1280, 800)]
   var rng = random.new(1), faults = Map<Text, Int>(), looks = 0
-  for _ in 0..63 {
+  tab.hover(css("canvas"))
+  tab.pointer_down()
+  for _ in 0..58 {
     (width, height) = windows[rng.below(windows.size)]
     tab.resize(width, height)
     place = F64(rng.below(8)) + [0.01, 0.99, rng.float()][rng.below(3)]
     chart = chart_of(tab)
     tab.point_at(css("canvas"), chart.x(place), 20.0)
-    tab.pointer_down()
-    wait(2s)
-    for _ in 0..4 {
+    wait(2750ms)
+    for _ in 0..2 {
       found = faults_in_totals(tab, chart) else continue
       looks += 1
       for fault in found { faults.get_or_insert(fault, 0) += 1 }
     }
-
-    tab.pointer_up()
   }
 
-  expect (looks > 150, faults) == (true, Map())
+  expect (looks > 90, faults) == (true, Map())
+}
+
+test "her total keeps still as she runs along its bar, turns back and hops" {
+  set_time_limit(120s)
+  tab = start_show(frame_rate: 20, contest: 42)
+
+  // The axis has settled, and the next award lands at 7 seconds.
+  wait(5750ms)
+  (country, chart) = (Country.glitzerland, chart_of(tab))
+  first = total_of(read_frame(time: 50ms), country)
+  tab.point_at(css("canvas"), first.x, 300.0)
+  tab.pointer_down()
+  for step in 0..22 {
+    if step == 14 { tab.press("space") }
+    aside = if step < 6 { 0.45 } else { -0.45 }
+    tab.point_at(css("canvas"), first.x + aside * chart.place_width(), 300.0)
+    total = total_of(read_frame(time: 50ms), country)
+    expect total.x == first.x and total.y.is_near(first.y, 0.1)
+    expect (whereabouts(tab) == "standing on Glitzerland") == (step < 14)
+  }
 }

@@ -7,13 +7,15 @@ import ../rules/show { Show }
 import ./brush { Pen, boards, chalk, faded, ink, label, placed, shape }
 import ./chart { Chart }
 import ./flags { flag_height, flag_width, patches }
+import ./totals { paint_total }
 import ./votes { paint_clues }
 
 // This much of a place is left clear on each side of its bar.
 const gap = 0.03
 
 // The bar that has just won points is drawn last, so it passes in front of those that it overtakes.
-pub fn paint_columns(pen: Pen, chart: Chart, show: Show) {
+// The total of Douze's `footing` is left for a later layer.
+pub fn paint_columns(pen: Pen, chart: Chart, show: Show, footing: Country? = none) {
   // A bar is painted where the rules have it, and is only ever given its own total.
   claim before paint_bar(_, _, bar) { identical(bar, bar_of(show, bar.country)) }
   claim before paint_total(_, _, bar, total) {
@@ -25,7 +27,7 @@ pub fn paint_columns(pen: Pen, chart: Chart, show: Show) {
     paint_bar(pen, chart, bar)
     paint_nameplate(pen, chart, bar)
     if show.is_over() { continue }
-    paint_total(pen, chart, bar, show.board.total(bar.country))
+    if bar.country != footing { paint_total(pen, chart, bar, show.board.total(bar.country)) }
     paint_clues(pen, chart, show, bar)
   }
 }
@@ -85,19 +87,6 @@ fn paint_bar(pen: Pen, chart: Chart, bar: Bar) {
   // This strip shows where a bar is, even while it has no points.
   pen.fill_style = bar.country.color
   pen.fill_rect(chart.x(bar.left + gap), chart.floor(), bar_width(chart), 4)
-}
-
-fn paint_total(pen: Pen, chart: Chart, bar: Bar, total: Int) {
-  claim label.calls.size == 1
-  claim before label(_, text, x) { text == "{total}" and identical(x, chart.x(bar.middle())) }
-
-  size = if chart.is_small() { 15.0 } else { 22.0 }
-  (x, top) = (chart.x(bar.middle()), chart.y(bar.height))
-  if chart.floor() - top >= size * 1.4 {
-    label(pen, "{total}", x, top + size * 0.8, size, ink)
-  } else {
-    label(pen, "{total}", x, top - size * 0.6, size * 0.8, chalk)
-  }
 }
 
 fn paint_nameplate(pen: Pen, chart: Chart, bar: Bar) {

@@ -1,11 +1,12 @@
 // Puts the layers of a frame together.
-import ../rules/bars { all_bars, tallest }
+import ../rules/bars { all_bars, bar_of, tallest }
 import ../rules/game { Game }
 import ./backdrop { paint_arena, paint_floor, paint_grid }
 import ./brush { Pen }
 import ./chart { Chart }
 import ./columns { paint_columns }
 import ./sprites { paint_hanging_bouquets, paint_mascot }
+import ./totals { behind_next_total, paint_sign }
 import ./votes { paint_next_award }
 
 // The axis stretches to keep the highest bouquet in view, and the top of the mascot's flight.
@@ -14,11 +15,21 @@ pub fn live_ceiling(game: Game) -> F64 {
 }
 
 pub fn paint_live(pen: Pen, chart: Chart, game: Game, seconds: F64) {
+  // The sign is only ever given its bar's own total, and that bar is where the rules have it.
+  claim before paint_sign(_, _, bar, total) {
+    identical(bar, bar_of(game.show, bar.country)) and total == game.show.board.total(bar.country)
+  }
+
+  footing = game.mascot.footing(all_bars(game.show))
   paint_arena(pen, chart, game.show.ballot().voter.color, seconds)
   paint_grid(pen, chart)
   paint_floor(pen, chart)
-  paint_columns(pen, chart, game.show)
+  paint_columns(pen, chart, game.show, footing: footing?.country)
   paint_hanging_bouquets(pen, chart, game, seconds)
   paint_next_award(pen, chart, game.show)
-  paint_mascot(pen, chart, game.mascot, seconds)
+  if footing is some(bar) {
+    paint_sign(pen, chart, bar, game.show.board.total(bar.country))
+  }
+
+  behind_next_total(pen, chart, game, () => paint_mascot(pen, chart, game.mascot, seconds))
 }

@@ -51,6 +51,12 @@ pub fn Mascot.catapult(edit self, bar: Bar, points: Points) -> Launch? {
   if is_timed { :timed } else { :plain }
 }
 
+// This is the bar that the mascot is on, or else one that it's within a hop of coming down on.
+pub fn Mascot.footing(self, bars: [Bar]) -> Bar? {
+  bar = try (@held_bar(bars) else @ground(bars))
+  if @y <= bar.height + hop_height { bar } else { none }
+}
+
 fn Mascot.held_bar(self, bars: [Bar]) -> Bar? {
   match @motion {
     :standing(country) | :climbing(country) => bars.first_where(bar => bar.country == country)
