@@ -1,6 +1,8 @@
 // What the page does for someone who prefers less motion.
 import test_tabs { BrowserTab, TestColor, css, wait }
-import ./helpers { start_show }
+import ./helpers { hex, hold_key, start_show }
+import ./paint/chart { Chart }
+import ./rules/countries { Country }
 
 with test_tabs
 
@@ -52,4 +54,50 @@ test "for everyone else, the journey unrolls for eight seconds" {
   expect tab.value(slider) == "11520"
   wait(4s)
   expect tab.value(slider) == "23040"
+}
+
+// This is the first row of Discovia's outline, in the first place.
+fn top_of_winner(tab: BrowserTab) -> Int? {
+  box = tab.bounding_box(css("canvas"))
+  x = Chart { width: box.width, height: box.height, ceiling: 100.0 }.x(0.85)
+  List
+    .filled_by(box.height.to_int_clamped(), y => y)
+    .first_where(y => hex(tab.color_at(css("canvas"), x, F64(y))) == Country.discovia.color)
+}
+
+test "with less motion, nothing on the stage moves by itself, except during the show" {
+  set_time_limit(300s)
+  (width, height) = each((1280, 800), (568, 320))
+  tab = start_show(frame_rate: 4)
+  tab.resize(width, height)
+  tab.set_reduced_motion(true)
+  var restless = List<Text>()
+
+  // She rides the leader, so her highest throw comes late and is far above the bars.
+  hold_key(tab, "left", 191s)
+  wait_for_closing_chart(tab)
+  if not keeps_still(tab) { restless.push("the closing chart") }
+  top = top_of_winner(tab)
+  for tick in ["0", "21432", "11520"] {
+    tab.type(slider, tick)
+    wait(250ms)
+    if not keeps_still(tab) or top_of_winner(tab) != top { restless.push("the slider at {tick}") }
+  }
+
+  for buttons in ["Play again,Pause,Leave", "New contest"] {
+    for button in buttons.split(',') { tab.click(button) }
+    wait(250ms)
+    if not keeps_still(tab) { restless.push(buttons) }
+  }
+
+  expect top is not none and restless == []
+}
+
+test "asking for less motion ends an unrolling that has begun" {
+  set_time_limit(180s)
+  tab = start_show(frame_rate: 4)
+  wait(194s)
+  tab.set_reduced_motion(true)
+  wait(500ms)
+  expect tab.value(slider) == "23040" and keeps_still(tab)
 }
