@@ -114,13 +114,19 @@ fn close_show() {
 action unroll_journey() {
   restart if running
 
-  @traced = 0
+  @traced = unrolled(0.0)
   began = await Window.next_frame()
   while @traced < show_ticks {
-    share = ((await Window.next_frame()) - began) / unrolling_ms
-    @traced = (share * F64(show_ticks)).to_int_clamped(0, show_ticks)
+    @traced = unrolled((await Window.next_frame()) - began)
   }
 }
+
+fn unrolled(elapsed_ms: F64) -> Tick {
+  if wants_calm() { return show_ticks }
+  (elapsed_ms / unrolling_ms * F64(show_ticks)).to_int_clamped(0, show_ticks)
+}
+
+pub fn wants_calm() -> Bool { Window.matches_media("(prefers-reduced-motion: reduce)") }
 
 pub fn trace_to(tick: Tick) {
   unroll_journey.stop()

@@ -6,7 +6,7 @@ import ./paint/chart { Chart }
 import ./paint/closing { closing_ceiling, paint_closing }
 import ./paint/scene { live_ceiling, paint_live }
 import ./paint/sparkles { Sparkles }
-import ./rules/timetable
+import ./rules/timetable { show_ticks }
 import ./session
 import ./sound
 import ./tunes { tune_for }
@@ -67,8 +67,7 @@ fn animate(canvas: HTMLCanvasElement) {
 }
 
 fn play(seconds: F64) {
-  // A rehearsal is motion that nobody has asked for.
-  if session.phase == :rehearsing and wants_calm() { return }
+  if keeps_still() { return }
   @sparkles.advance(seconds)
   for cue in session.play(seconds) {
     @sparkles.celebrate(cue, session.game)
@@ -76,7 +75,8 @@ fn play(seconds: F64) {
   }
 }
 
-fn wants_calm() -> Bool { Window.matches_media("(prefers-reduced-motion: reduce)") }
+// For someone who prefers less motion, only the show itself moves.
+fn keeps_still() -> Bool { session.phase is :rehearsing | :finished and session.wants_calm() }
 
 fn zoom(seconds: F64) {
   wanted = if session.phase == :finished {
@@ -85,13 +85,18 @@ fn zoom(seconds: F64) {
     live_ceiling(session.game)
   }
 
-  @ceiling += (wanted - @ceiling) * (1.0 - (-zoom_rate * seconds).exp())
+  if keeps_still() {
+    @ceiling = wanted
+  } else {
+    @ceiling += (wanted - @ceiling) * (1.0 - (-zoom_rate * seconds).exp())
+  }
 }
 
 // The zoom lags, and the room that it leaves is in points, which may be too few pixels for Douze.
 fn keep_in_view(chart: Chart) -> Chart {
   highest = if session.phase == :finished {
-    session.game.journey.until(session.traced).peak()
+    // An axis that keeps still has room for the whole journey, wherever the slider is.
+    session.game.journey.until(if keeps_still() { show_ticks } else { session.traced }).peak()
   } else {
     session.game.mascot.y
   }
@@ -104,7 +109,7 @@ fn keep_in_view(chart: Chart) -> Chart {
 fn paint(pen: Pen, chart: Chart) {
   if session.phase == :finished {
     paint_closing(pen, chart, session.game, session.traced)
-  } else if wants_calm() {
+  } else if session.wants_calm() {
     paint_live(pen, chart, session.game, 0.0)
   } else {
     paint_live(pen, chart, session.game, timetable.seconds(session.game.show.tick))
