@@ -143,3 +143,32 @@ test "on a phone, one finger runs while another hops, and it all fits the screen
   hop_button = tab.bounding_box("Hop")
   expect hop_button.y + hop_button.height <= 760.0 and not tab.overflows_horizontally(css("html"))
 }
+
+// This is half a second into contest 42.
+fn start_on_touch_screen() -> BrowserTab {
+  tab = open_blank_tab()
+  tab.add_touch_screen()
+  tab.visit("/?contest=42")
+  tab.set_frame_rate(20)
+  tab.tap("Start the show")
+  wait(500ms)
+  tab
+}
+
+test "Enter on the Hop button makes Douze hop" {
+  tab = start_on_touch_screen()
+  tab.press_in("Hop", "enter")
+  wait(200ms)
+  expect whereabouts(tab) == "in the air"
+}
+
+test "a finger on Hop makes her hop as it goes down, and not as it lifts" {
+  tab = start_on_touch_screen()
+  tab.finger_down("Hop", 10.0, 10.0)
+  wait(200ms)
+  expect whereabouts(tab) == "in the air"
+  wait(700ms)
+  tab.finger_up()
+  wait(200ms)
+  expect whereabouts(tab) == "standing on Glitzerland"
+}
