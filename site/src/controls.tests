@@ -172,3 +172,61 @@ test "a finger on Hop makes her hop as it goes down, and not as it lifts" {
   wait(200ms)
   expect whereabouts(tab) == "standing on Glitzerland"
 }
+
+// A finger that slides off the button makes no click, and an assistive tool may send nothing else.
+type Press = finger | slipping_finger | mouse | enter | space | bare_click
+
+fn push_hop(tab: BrowserTab, press: Press) {
+  match press {
+    :finger | :slipping_finger => tab.finger_down("Hop", 10.0, 10.0)
+    :mouse => {
+      tab.hover("Hop")
+      tab.pointer_down()
+    }
+    :enter | :space => {
+      tab.focus("Hop")
+      tab.key_down(press.name)
+    }
+    :bare_click => tab.fire_event("Hop", "click")
+  }
+}
+
+fn let_go_of_hop(tab: BrowserTab, press: Press) {
+  if press == :slipping_finger { tab.finger_move("Hop", -90.0, 10.0) }
+  match press {
+    :finger | :slipping_finger => tab.finger_up()
+    :mouse => tab.pointer_up()
+    :enter | :space => {
+      tab.key_repeat(press.name)
+      tab.key_up(press.name)
+    }
+    :bare_click => return
+  }
+}
+
+// Each press is held until she has landed, so that a second hop would show.
+test "one press of Hop is one hop, however it's made and whichever came before" {
+  set_time_limit(300s)
+  tab = start_on_touch_screen()
+  tab.set_frame_rate(4)
+  var wrong = Set<(Press, Bool, Bool)>()
+  for first in Press.all {
+    for second in Press.all {
+      tab.press("p")
+      tab.click("Start over")
+      wait(250ms)
+      for press in [first, second] {
+        push_hop(tab, press)
+        wait(250ms)
+        hops = whereabouts(tab) == "in the air"
+        wait(750ms)
+        let_go_of_hop(tab, press)
+        wait(250ms)
+        hops_again = whereabouts(tab) == "in the air"
+        if hops_again or not hops { wrong.add((press, hops, hops_again)) }
+      }
+    }
+  }
+
+  expect wrong == Set()
+}
