@@ -13,7 +13,6 @@ It's written in Stet, and needs Node 22.15 or later. Stet's pages are experiment
 The spec doesn't settle these, so each is left as it was built.
 
 - **May the picture be crowded?** A very short window cuts off the top of the highest bouquet. The axis could stretch further.
-- **Should Hop answer a click?** It answers a finger or a mouse going down, and not Enter or an assistive tool that sends only a click. A keyboard has Space.
 
 ## How to play
 
@@ -32,6 +31,7 @@ The spec doesn't settle these, so each is left as it was built.
 - The closing chart unrolls for eight seconds. Someone who prefers less motion gets the whole journey at once, with the slider at its end, on an axis that keeps still. The rehearsal stands still for them too.
 - A contest's number is its seed, so `?contest=7` has the same votes and bouquets for everyone. Without a number you get the contest of the day, by UTC. The browser keeps your best for each.
 - A reload keeps only the bests, so a show that's under way or an unsaved closing chart is lost. Start over and Leave don't ask first.
+- One press of Hop is one hop. A finger or a mouse hops as it goes down. Enter on the button hops too, and so does an assistive tool's click.
 - Of two held keys, or two fingers on the stage, the newer steers, and the older takes over when that's let go.
 
 ## The rules that it keeps
@@ -65,6 +65,7 @@ These are only tested.
 - What the page shows. Tests in Chromium play whole shows of contest 7, and read the bars, the clues, the bouquets and the mascot from the canvas's pixels. One looks for each step of a winding journey on the closing chart, and another reads every total that's written on the canvas, frame by frame. A third plays contest 21, and compares its closing chart with and without the journey at each footprint.
 - Nothing in the header or the caption is cut off, in a range of windows from 320 by 320 up, and what's beneath a bar keeps to its own place.
 - With less motion preferred, nothing on the stage moves by itself before or after the show.
+- One press of Hop is one hop, by finger, mouse, Enter, Space or a bare click, each after any other. No real assistive tool has been tried.
 - The keys, the pointer, touch, pausing, saving and sharing, and that a rehearsal sets no record.
 
 None of these rules rests on a check at run time. An index or a sum that the compiler hasn't proved safe is checked as it runs, so it isn't proved that the page never panics. The tests read the canvas's text on its way to the browser, so how legible it is was checked only by eye. The sound runs in the tests, but nobody has listened to it.

@@ -7,6 +7,9 @@ import ./rules/contest { ballot_count }
 import ./rules/scoreboard { Award }
 import ./session
 
+// A pointer's click comes within this long of its being lifted.
+const longest_click_delay_ms = 400.0
+
 live call = session.game.show.call()
 live ballot = session.game.show.ballot()
 live greeting = clues.greeting(session.game.show)
@@ -35,7 +38,27 @@ pub view Call() {
         </li>
       }
     </ol>
-    // A second finger makes no click, so this listens for the press itself.
-    <button class="hop primary" on.pointerdown={controls.hop()}>"Hop"</button>
+    <HopButton/>
   </div>
+}
+
+// A pointer hops as it goes down, since a second finger makes no click. Any other press is a click.
+view HopButton() {
+  var lifted_at: F64? = none
+
+  <button
+    class="hop primary"
+    on.pointerdown={controls.hop()}
+    on.pointerup={@lifted_at = event.time_stamp}
+    on.click={
+      // A key's click has no count. An assistive tool's may have one, but no pointer has lifted.
+      follows_lift = @lifted_at is some(time) and event.time_stamp - time < longest_click_delay_ms
+      if event.click_count == 0 or not follows_lift { controls.hop() }
+    }
+    // Enter would click at each repeat. Space has hopped already, and may click as it's let go.
+    on.keydown={if event.key == "Enter" and event.repeat { event.prevent_default() }}
+    on.keyup={if event.code == "Space" { event.prevent_default() }}
+  >
+    "Hop"
+  </button>
 }

@@ -214,8 +214,8 @@ test "one press of Hop is one hop, however it's made and whichever came before" 
     for second in Press.all {
       tab.press("p")
       tab.click("Start over")
-      wait(250ms)
       for press in [first, second] {
+        wait(250ms)
         push_hop(tab, press)
         wait(250ms)
         hops = whereabouts(tab) == "in the air"
