@@ -76,7 +76,9 @@ fn play(seconds: F64) {
 }
 
 // For someone who prefers less motion, only the show itself moves.
-fn keeps_still() -> Bool { session.phase is :rehearsing | :finished and session.wants_calm() }
+fn keeps_still() -> Bool {
+  session.phase is :rehearsing | :finished and session.wants_calm()
+}
 
 fn zoom(seconds: F64) {
   wanted = if session.phase == :finished {

@@ -1,8 +1,9 @@
-import test_tabs { BrowserTab, css, open_tab, wait }
+import test_tabs { BrowserTab, TestColor, css, open_tab, wait }
 import ./helpers { color_on_chart, hex, standings, start_show }
 import ./paint/brush { boards, chalk, gold }
 import ./paint/chart { Chart }
 import ./rules/bouquets { hang_bouquets }
+import ./rules/contest { Seed }
 import ./rules/countries { Country }
 
 with test_tabs
@@ -187,4 +188,30 @@ test "on a phone that's on its side, all of Douze is in view throughout a high t
   }
 
   expect 0 < highest_row < 20
+}
+
+// No flower reaches the top row of the canvas, and the highest bouquet is somewhere beneath it.
+fn are_bouquets_whole(tab: BrowserTab, contest: Seed, call: Size) -> Bool {
+  box = tab.bounding_box(css("canvas"))
+  chart = Chart { width: box.width, height: box.height, ceiling: 100.0 }
+  bouquets = hang_bouquets(contest, call)
+  columns = bouquets.flat_map(it => [-8.0, -3.0, 0.0, 3.0, 8.0].map(aside => chart.x(it.x) + aside))
+  if columns.any(x => is_flower(tab.color_at(css("canvas"), x, 0.0))) { return false }
+  highest = bouquets.max_by(it => it.above_leader) else panic("there are six")
+  any row in 0..chart.floor().to_int_clamped() / 6 {
+    is_flower(tab.color_at(css("canvas"), chart.x(highest.x), 3.0 * F64(row)))
+  }
+}
+
+// The sky, the stars and the strings are all less red than a petal or a flower's heart.
+fn is_flower(color: TestColor) -> Bool { color.r > 170 }
+
+test "in a short window, all six bouquets are whole above a leader with 111 points" {
+  set_time_limit(180s)
+  (width, height) = each((667, 375), (568, 320))
+  tab = start_show(frame_rate: 4, contest: 40)
+  tab.resize(width, height)
+  wait(184s)
+  expect standings(tab).starts_with("A bar chart: Marzipania 111,")
+  expect are_bouquets_whole(tab, 40, 15)
 }
