@@ -215,3 +215,27 @@ test "in a short window, all six bouquets are whole above a leader with 111 poin
   expect standings(tab).starts_with("A bar chart: Marzipania 111,")
   expect are_bouquets_whole(tab, 40, 15)
 }
+
+// There's no confetti to mistake for a flower, since she prefers less motion.
+test "in any window, the bouquets are whole from when they're lowered until they're hoisted" {
+  set_time_limit(10m)
+  contest = each(7, 40)
+  tab = start_show(frame_rate: 4, contest: contest)
+  tab.set_reduced_motion(true)
+  windows = [(320, 320), (1280, 800), (568, 320), (390, 760), (667, 375), (1100, 320), (900, 540)]
+  var cut_off = List<(Int, Int, Int)>()
+  for call in 0..16 {
+    (width, height) = windows[(call + contest) % windows.size]
+    tab.resize(width, height)
+
+    // They've just been lowered, a twelve may have lifted the leader, and they're about to go.
+    for time in [500ms, 9250ms, 1750ms] {
+      wait(time)
+      if not are_bouquets_whole(tab, contest, call) { cut_off.push((call + 1, width, height)) }
+    }
+
+    wait(500ms)
+  }
+
+  expect cut_off == []
+}
