@@ -8,12 +8,6 @@ A platform game that's played on a song contest's live bar chart. Eight invented
 
 It's written in Stet, and needs Node 22.15 or later. Stet's pages are experimental, and this one has been tried only in Chromium.
 
-## Questions for the owner
-
-The spec doesn't settle these, so each is left as it was built.
-
-- **May the picture be crowded?** A very short window cuts off the top of the highest bouquet. The axis could stretch further.
-
 ## How to play
 
 | | Keyboard | Mouse or finger |
@@ -26,6 +20,7 @@ The spec doesn't settle these, so each is left as it was built.
 - A bigger award throws you higher, and a hop just before it lands adds to that. One point is only a nudge, so you stay on and ride the bar.
 - Five countries favor their neighbors, and three their faraway friends. A caller's greeting says which, and a green house marks its neighbors. When its public votes, hearts mark the bars that its jury gave 8 and 12.
 - Douze never hides the total of the bar that she stands on. If the bar is too short to hold it, it goes over her head, on a signpost in the bar's color. It's in front of any coin, bouquet or passing bar, though confetti may fall across it. On a narrow screen she goes behind the next bar's total where she'd overlap it. She may pass in front of a total while she's in the air or climbing.
+- In every window from 320 by 320 up, each bouquet is whole on the stage, except while it's being lowered or hoisted. The axis stretches to make room, and they hang at the same points above the leader on any screen.
 - A runaway leader may put some bouquets out of reach, even of a timed hop. By height alone, that's no more than one a contest on average, and ten at worst, over the first 5,000.
 - A tie for first has one winner, the country that got there first, which alone has the crown and first place. A sentence under the heading names all who share the top total. A tie lower down gets none.
 - The closing chart unrolls for eight seconds. Someone who prefers less motion gets the whole journey at once, with the slider at its end, on an axis that keeps still. The rehearsal stands still for them too.
@@ -45,7 +40,7 @@ These are proved, for every seed and whatever the player does. Each says where i
 - **Bars sort by total, and tied countries keep their earlier order,** which is their order before the latest award. Nobody is overtaken by a country that didn't get that award. The bars set off from where they stood, and have come to rest in their new order before the next award lands.
 - **Changes of rank are moving platforms.** On each tick, a mascot that's standing on a bar or climbing it goes sideways as far as that bar does, plus what she runs, up to the edge of the stage. That she keeps her footing and rises with it is only tested.
 - **The closing chart traces the whole journey.** The journey has her position at every fourth tick, from the first to the last, and no footprint changes later. With the slider at its end, every step from one footprint to the next is handed to the function that strokes the line. The stroke itself, and that the standings don't hide it, are only tested.
-- **The mascot stays in view.** On a canvas that's at least 160 pixels tall, the axis can always be stretched to leave 50 of her own pixels above her feet, and `Chart.with_room_at` does so, for heights up to 10,000 points. That the page asks for this on each frame, and that she fits in that room, are only tested.
+- **The mascot and the bouquets stay in view.** On a canvas that's at least 160 pixels tall, the axis can always be stretched to leave 50 of her own pixels above her feet, or 18 above a bouquet's middle, and `Chart.with_room_at` does so, for heights up to 10,000 points. No bouquet is hung higher than the one that room is made for. That the page asks for both on each frame, and that they fit in that room, are only tested.
 - **The total of her bar is clear of her.** On a canvas that's at least 160 pixels tall, the place that's chosen for it is on the stage, and is either below her feet or at least 43 of her own pixels above them. Its sign is written there, in line with the bar. That the sign goes to the bar that she's on, that she fits in those pixels, and that nothing else covers it are only tested.
 - **The clues give nothing away.** A tag's points, a heart or a note shows only an award that has landed, and a note's leaning and a neighbor's tag are true. That the points, hearts and notes appear when they should is only tested.
 - The number that's chosen for a day's rehearsal isn't that of any contest of the day within a century. That the page rehearses that number, and not today's or tomorrow's, is only tested.

@@ -4,7 +4,7 @@ import ./controls
 import ./paint/brush { Pen }
 import ./paint/chart { Chart }
 import ./paint/closing { closing_ceiling, paint_closing }
-import ./paint/scene { live_ceiling, paint_live }
+import ./paint/scene { live_ceiling, paint_live, with_room_for_play }
 import ./paint/sparkles { Sparkles }
 import ./rules/timetable { show_ticks }
 import ./session
@@ -94,16 +94,17 @@ fn zoom(seconds: F64) {
   }
 }
 
-// The zoom lags, and the room that it leaves is in points, which may be too few pixels for Douze.
+// The zoom lags, and the room that it leaves is in points, which may be too few pixels for Douze or
+// a bouquet.
 fn keep_in_view(chart: Chart) -> Chart {
-  highest = if session.phase == :finished {
+  roomy = if session.phase == :finished {
     // An axis that keeps still has room for the whole journey, wherever the slider is.
-    session.game.journey.until(if keeps_still() { show_ticks } else { session.traced }).peak()
+    shown = if keeps_still() { show_ticks } else { session.traced }
+    chart.with_room_at(session.game.journey.until(shown).peak())
   } else {
-    session.game.mascot.y
+    with_room_for_play(chart, session.game)
   }
 
-  roomy = chart.with_room_at(highest)
   @ceiling = roomy.ceiling
   roomy
 }

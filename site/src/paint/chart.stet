@@ -1,8 +1,12 @@
 // Turns the game's places and points into pixels.
 import ../rules/bars { stage_width }
 
-// The mascot is at most 50 pixels tall before she's scaled, when she's stretched by a throw.
-const headroom = 52.0
+// Each reaches at most this many pixels above its position, before it's scaled. The mascot is
+// tallest when she's stretched by a throw.
+pub table Sprite | height: F64 {
+  mascot         | 50.0
+  bouquet        | 18.0
+}
 
 // The width and height are the canvas's, and the ceiling is the number of points at its top edge.
 pub data Chart { width: F64, height: F64, ceiling: F64 }
@@ -35,19 +39,18 @@ pub fn Chart.places_at(self, x: F64) -> F64 { (x - @left()) / @place_width() }
 // The mascot and the bouquets keep their size when the axis stretches, but shrink on a phone.
 pub fn Chart.sprite_scale(self) -> F64 { min(@width / 900.0, @height / 560.0).clamp(0.62, 1.3) }
 
-// Stretches the axis, if it has to, so that all of a mascot with her feet at this height is in
-// view.
-pub fn Chart.with_room_at(self, points: F64) -> Chart {
+// Stretches the axis, if it has to, so that all of a sprite at this height is in view.
+pub fn Chart.with_room_at(self, points: F64, sprite: Sprite = :mascot) -> Chart {
   claim identical(result, Chart { ..self, ceiling: result.ceiling })
   claim if 0.0 <= @width <= 1e5
       and 160.0 <= @height <= 1e5
       and 1.0 <= @ceiling <= 1e5
       and 0.0 <= points <= 1e4 {
-    result.ceiling >= @ceiling and 50.0 * @sprite_scale() <= result.y(points) <= @floor()
+    result.ceiling >= @ceiling and sprite.height * @sprite_scale() <= result.y(points) <= @floor()
   }
 
-  // In a window that's too short for her, she gets half of it.
-  share = (headroom * @sprite_scale() / @floor()).clamp(0.0, 0.5)
+  // In a window that's too short for the sprite, it gets half of it.
+  share = ((sprite.height + 2.0) * @sprite_scale() / @floor()).clamp(0.0, 0.5)
   Chart { ..self, ceiling: max(@ceiling, points / (1.0 - share)) }
 }
 

@@ -1,5 +1,6 @@
 // Puts the layers of a frame together.
 import ../rules/bars { all_bars, bar_of, tallest }
+import ../rules/bouquets { highest_above_leader }
 import ../rules/game { Game }
 import ./backdrop { paint_arena, paint_floor, paint_grid }
 import ./brush { Pen }
@@ -12,6 +13,13 @@ import ./votes { paint_next_award }
 // The axis stretches to keep the highest bouquet in view, and the top of the mascot's flight.
 pub fn live_ceiling(game: Game) -> F64 {
   max(tallest(all_bars(game.show)) + 76.0, game.mascot.peak() + 16.0)
+}
+
+// The room is kept after a bouquet is caught, so the axis doesn't jump, and none is made for hoisting.
+pub fn with_room_for_play(chart: Chart, game: Game) -> Chart {
+  chart
+    .with_room_at(tallest(all_bars(game.show)) + highest_above_leader, sprite: :bouquet)
+    .with_room_at(game.mascot.y)
 }
 
 pub fn paint_live(pen: Pen, chart: Chart, game: Game, seconds: F64) {

@@ -9,6 +9,7 @@ import ./timetable { call_ticks }
 // They hang in two slanting garlands, at these heights above the leader.
 const garlands = [[28.0, 35.0, 42.0], [49.0, 56.0, 63.0]]
 const slant = 0.26
+pub const highest_above_leader = garlands[1][2]
 
 pub const bouquets_per_call = 6
 pub const bouquet_count = bouquets_per_call * ballot_count
@@ -26,6 +27,7 @@ pub data Bouquet { x: F64, above_leader: F64 }
 // These come from a stream of their own, so that they give nothing away about the votes.
 pub fn hang_bouquets(seed: Seed, call: Size) -> List<Bouquet> {
   claim result.size == bouquets_per_call
+  claim every bouquet in result { bouquet.above_leader <= highest_above_leader }
 
   var rng = random.stream(seed, call + 1), bouquets = List<Bouquet>()
   for heights in garlands {
