@@ -38,6 +38,7 @@ These are proved, for every seed and whatever the player does. Each says where i
 - **Votes follow the friendships.** A voter serves the side that it favors first, so its twelve goes to a neighbor just when it favors its neighbors. It never passes over a country for one that it likes clearly less, though a small whim can settle a close call. Drawing the friendships from the seed is only tested.
 - **The mascot changes no vote.** Each tick leaves the show just as it would be with no mascot.
 - **Bars sort by total, and tied countries keep their earlier order,** which is their order before the latest award. Nobody is overtaken by a country that didn't get that award. The bars set off from where they stood, and have come to rest in their new order before the next award lands.
+- **A tie for first is explained.** There's a sentence just when the first two totals are equal. Its words, and that the winner really got there first, are only tested.
 - **Changes of rank are moving platforms.** On each tick, a mascot that's standing on a bar or climbing it goes sideways as far as that bar does, plus what she runs, up to the edge of the stage. That she keeps her footing and rises with it is only tested.
 - **The closing chart traces the whole journey.** The journey has her position at every fourth tick, from the first to the last, and no footprint changes later. With the slider at its end, every step from one footprint to the next is handed to the function that strokes the line. The stroke itself, and that the standings don't hide it, are only tested.
 - **The mascot and the bouquets stay in view.** On a canvas that's at least 160 pixels tall, the axis can always be stretched to leave 50 of her own pixels above her feet, or 18 above a bouquet's middle, and `Chart.with_room_at` does so, for heights up to 10,000 points. No bouquet is hung higher than the one that room is made for. That the page asks for both on each frame, and that they fit in that room, are only tested.

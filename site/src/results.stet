@@ -4,7 +4,7 @@ import extra/data_table
 import ./flag { Flag }
 import ./rules/bouquets { bouquet_count }
 import ./rules/contest { ballot_count }
-import ./rules/standings { Standing, billing, final_standings }
+import ./rules/standings { Standing, billing, final_standings, tie_for_first }
 import ./rules/timetable { Tick, call_at, show_ticks }
 import ./session
 import ./sharing
@@ -50,7 +50,10 @@ view Standings() {
   ]
   live table = data_table.table(@standings, row => row.name, @columns, is_paged: false)
 
-  <h2>"{@standings[0].name} wins contest no. {session.seed}"</h2>
+  <hgroup class="winner">
+    <h2>"{@standings[0].name} wins contest no. {session.seed}"</h2>
+    if tie_for_first(session.game.show) is some(sentence) { <p class="muted">{sentence}</p> }
+  </hgroup>
   <data_table.Table table={@table} label="Final standings" cards={false} class="standings">
     view cell(row, field) {
       if field == "name" {

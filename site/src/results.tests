@@ -36,6 +36,37 @@ test "the results list the standings and the player's figures" {
   expect tab.texts(css(".score")) == ["0 bouquets"] and tab.has_text(css(".caller"), "call 1 of 16")
 }
 
+test "a tie for first has one winner and one crown, and a sentence says why" {
+  set_time_limit(300s)
+  (contest, words, top_rows) = each(
+    (
+      21,
+      "Fjordania wins contest no. 21 Fjordania and Balladia tied on 82 points. Fjordania got there first.",
+      "1 Fjordania 82, 2 Balladia 82",
+    ),
+    (
+      788,
+      "Marzipania wins contest no. 788 Marzipania, San Tremolo, Discovia and Kazoostan tied on 74 points. Marzipania got there first.",
+      "1 Marzipania 74, 2 San Tremolo 74, 3 Discovia 74, 4 Kazoostan 74",
+    ),
+    (42, "Kazoostan wins contest no. 42", "1 Kazoostan 88, 2 Balladia 67"),
+  )
+  tab = start_show(frame_rate: 4, contest: contest)
+  wait(193s)
+  expect tab.texts(css(".winner")) == [words]
+  (entrants, totals) = (tab.texts(css(".entrant")), tab.texts(css("tbody td:last-child")))
+  expect List.filled_by(8, i => "{entrants[i]} {totals[i]}").join(", ").starts_with(top_rows)
+  tab.type("Retrace your journey", "0")
+  wait(250ms)
+  expect List.filled_by(8, place => place).filter(place => has_crown(tab, place)) == [0]
+}
+
+fn has_crown(tab: BrowserTab, place: Int) -> Bool {
+  any row in 0..56 {
+    hex(color_on_chart(tab, F64(place) + 0.5, F64(row), 56.0)) == "#ffd45e"
+  }
+}
+
 test "the closing chart traces the journey over the standings, as far as the slider says" {
   set_time_limit(180s)
   tab = finish_show()

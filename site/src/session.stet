@@ -116,9 +116,7 @@ action unroll_journey() {
 
   @traced = unrolled(0.0)
   began = await Window.next_frame()
-  while @traced < show_ticks {
-    @traced = unrolled((await Window.next_frame()) - began)
-  }
+  while @traced < show_ticks { @traced = unrolled((await Window.next_frame()) - began) }
 }
 
 fn unrolled(elapsed_ms: F64) -> Tick {

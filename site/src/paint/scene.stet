@@ -15,7 +15,8 @@ pub fn live_ceiling(game: Game) -> F64 {
   max(tallest(all_bars(game.show)) + 76.0, game.mascot.peak() + 16.0)
 }
 
-// The room is kept after a bouquet is caught, so the axis doesn't jump, and none is made for hoisting.
+// The room is kept after a bouquet is caught, so the axis doesn't jump, and none is made for
+// hoisting.
 pub fn with_room_for_play(chart: Chart, game: Game) -> Chart {
   chart
     .with_room_at(tallest(all_bars(game.show)) + highest_above_leader, sprite: :bouquet)

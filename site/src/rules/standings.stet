@@ -24,6 +24,17 @@ pub fn final_standings(show: Show) -> List<Standing> {
   })
 }
 
+// This explains why there's one winner, when the top total is shared.
+pub fn tie_for_first(show: Show) -> Text? {
+  claim (result is none) == (show.board.rows[0].total > show.board.rows[1].total)
+
+  winner = show.board.rows[0]
+  names = show.board.rows.filter(row => row.total == winner.total).map(row => row.country.title)
+  if names.size < 2 { return none }
+  listed = "{names[..names.size - 1].join(", ")} and {names[names.size - 1]}"
+  "{listed} tied on {winner.total} points. {winner.country.title} got there first."
+}
+
 fn points_from(show: Show, round: Round, country: Country) -> Int {
   awards =
     show.contest.ballots.filter(ballot => ballot.round == round).flat_map(ballot => ballot.awards)
