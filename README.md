@@ -42,7 +42,7 @@ These are proved, for every seed and whatever the player does. Each says where i
 - **Changes of rank are moving platforms.** On each tick, a mascot that's standing on a bar or climbing it goes sideways as far as that bar does, plus what she runs, up to the edge of the stage. That she keeps her footing and rises with it is only tested.
 - **The closing chart traces the whole journey.** The journey has her position at every fourth tick, from the first to the last, and no footprint changes later. With the slider at its end, every step from one footprint to the next is handed to the function that strokes the line. The stroke itself, and that the standings don't hide it, are only tested.
 - **The mascot and the bouquets stay in view.** On a canvas that's at least 160 pixels tall, the axis can always be stretched to leave 50 of her own pixels above her feet, or 18 above a bouquet's middle, and `Chart.with_room_at` does so, for heights up to 10,000 points. No bouquet is hung higher than the one that room is made for. That the page asks for both on each frame, and that they fit in that room, are only tested.
-- **The total of her bar is clear of her.** On a canvas that's at least 160 pixels tall, the place that's chosen for it is on the stage, and is either below her feet or at least 43 of her own pixels above them. Its sign is written there, in line with the bar. That the sign goes to the bar that she's on, that she fits in those pixels, and that nothing else covers it are only tested.
+- **The total of her bar is clear of her.** For any bar that fits a canvas that's at least 160 pixels tall, the height that's chosen for it is on the stage, and is either below her feet or at least 43 of her own pixels above them. Its sign is written there, in line with the bar. That the sign goes to the bar that she's on, that she fits in those pixels, and that nothing else covers it are only tested.
 - **The clues give nothing away.** A tag's points, a heart or a note shows only an award that has landed, and a note's leaning and a neighbor's tag are true. That the points, hearts and notes appear when they should is only tested.
 - The number that's chosen for a day's rehearsal isn't that of any contest of the day within a century. That the page rehearses that number, and not today's or tomorrow's, is only tested.
 - No more bouquets are caught than have been lowered.
@@ -53,7 +53,7 @@ These are only tested.
 - A seed gives the same friendships, votes and bouquets every time, and five countries favor their neighbors.
 - The bars move smoothly, and the show keeps the same time at 5, 60 and 144 frames a second.
 - Running, climbing, landing, throwing and catching, and where the bouquets hang. On any seed, the bar that she stands on throws her when it wins more than one point, and otherwise keeps her on top.
-- The axis aims above the whole of a throw from its start, and above the bouquets.
+- The axis aims above the whole of a throw from its start, and above the bouquets. They're whole on the stage in each call of two shows, in seven windows.
 - The greetings and the map are true, and the table's Jury and Public columns add up to its totals.
 - It pays to learn who favors their neighbors. Over four contests, a simulated player who knows catches at least a quarter more than one who doesn't.
 - The total of her bar keeps still as she runs and hops, and she hides no neighbor's while she stands. One test looks at about a hundred moments of a show, in six windows.
