@@ -25,9 +25,19 @@ It's written in Stet, and needs Node 22.15 or later. Stet's pages are experiment
 - A tie for first has one winner, the country that got there first, which alone has the crown and first place. A sentence under the heading names all who share the top total. A tie lower down gets none.
 - The closing chart unrolls for eight seconds. Someone who prefers less motion gets the whole journey at once, with the slider at its end, on an axis that keeps still. The rehearsal stands still for them too.
 - A contest's number is its seed, so `?contest=7` has the same votes and bouquets for everyone. Without a number you get the contest of the day, by UTC. The browser keeps your best for each.
-- A reload keeps only the bests, so a show that's under way or an unsaved closing chart is lost. Start over and Leave don't ask first.
+- A reload keeps the bests, their runs and the switches, so a show that's under way, or a closing chart and its replays, is lost. Start over and Leave don't ask first.
 - One press of Hop is one hop. A finger or a mouse hops as it goes down. Enter on the button hops too, and so does an assistive tool's click.
 - Of two held keys, or two fingers on the stage, the newer steers, and the older takes over when that's let go.
+
+## Racing your best
+
+- **The kept run.** A finished show is kept as its contest's run if it's the first, or beats the best, or equals a best that has no run. Rehearsals and unfinished shows keep nothing. Ten contests have runs at most. An eleventh drops the run of the one that was last finished longest ago, whatever that show scored, and its best stays.
+- A run counts only while its catches equal the best. So if a better show's run can't be saved, there's no ghost until that best is equaled. If the runs can't be read, the game and the bests carry on without them, and nothing is said.
+- **The ghost** is a pale Douze who retraces the kept run in the show's time. It's silent, takes no bouquet, and goes behind Douze and every total. The axis never stretches for it, and while any of it is above the stage, an arrow at the top edge marks its place. The rival is fixed when a show starts, and Start over starts a new show. A rehearsal has none.
+- **The pace,** by the score, is your catches so far less the ghost's by the same moment. The Ghost switch hides both. It's on the opening screen and in the pause dialog when there's a run to race, starts on, and is remembered.
+- **Call by call** comes after the standings. Each row has the caller, who got its twelve, whether that threw Douze, and her catches. If the show began with a kept run, the Ghost column has that run's, even with the switch off, and each call that differs says "better" or "worse".
+- **Choosing a row replays its call** once, with no sound or confetti. Douze draws her line for that call, and the ghost, if it's on, a dashed one. The axis keeps still, with room for the whole call. The slider spans the twelve seconds, and moving it stops the replay there. With less motion preferred, the replay waits at its start.
+- Whole show returns to the closing chart, which has your journey alone. So does Save picture, which always saves that chart, whole. A replay changes no result or record.
 
 ## The rules that it keeps
 
