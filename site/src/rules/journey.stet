@@ -4,7 +4,7 @@ import ./scoreboard { Award }
 import ./timetable { Tick, show_ticks }
 
 // This many ticks apart, footprints make a smooth line.
-const footprint_ticks = 4
+pub const footprint_ticks = 4
 
 pub data Spot { tick: Tick, x: F64, y: F64 }
 pub data Ride { tick: Tick, award: Award }

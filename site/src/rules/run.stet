@@ -1,0 +1,59 @@
+// A run is what's saved of a finished game, which is enough for a ghost to retrace it.
+import json { Json }
+import ./contest { Seed }
+import ./game { Game }
+import ./journey { Spot, footprint_ticks }
+import ./timetable { Tick, show_ticks }
+
+const footprint_count = show_ticks / footprint_ticks + 1
+
+// Footprints are rounded to hundredths of a place and tenths of a point, so ten runs save small.
+const steps_per_place = 100.0
+const steps_per_point = 10.0
+
+pub type Run {
+  pub readonly seed: Seed,
+  pub readonly catches: List<Tick>,
+  across: List<u16>,
+  up: List<u16>,
+}
+  // A run is a whole show, even one that's read from storage.
+  claim @across.size == footprint_count and @up.size == footprint_count
+
+pub Run is Json
+
+pub fn Run.new(game: Game) -> Run {
+  require game.show.is_over()
+
+  claim result.seed == game.show.contest.seed
+  claim result.catches == game.journey.catches.map(spot => spot.tick)
+
+  Run {
+    seed: game.show.contest.seed,
+    catches: game.journey.catches.map(spot => spot.tick),
+    across: game.journey.path.map(spot => rounded(spot.x, steps_per_place)),
+    up: game.journey.path.map(spot => rounded(spot.y, steps_per_point)),
+  }
+}
+
+fn rounded(value: F64, steps_per_unit: F64) -> u16 {
+  u16((value * steps_per_unit).round().to_int() else panic("a footprint is on the chart"))
+}
+
+pub fn Run.score(self) -> Int { @catches.size }
+
+// Between two footprints, it goes in a straight line.
+pub fn Run.spot_at(self, tick: Tick) -> Spot {
+  Spot {
+    tick,
+    x: between(@across, tick) / steps_per_place,
+    y: between(@up, tick) / steps_per_point,
+  }
+}
+
+fn between(steps: [u16], tick: Tick) -> F64 {
+  (last, since) = (tick / footprint_ticks, tick % footprint_ticks)
+  if since == 0 { return F64(steps[last]) }
+  (from, to) = (F64(steps[last]), F64(steps[last + 1]))
+  from + (to - from) * F64(since) / F64(footprint_ticks)
+}
