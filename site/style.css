@@ -67,6 +67,13 @@ h1 {
 
 .score svg { color: #ff7eb6 }
 
+/* The pace goes beneath the score, in the room that the header already has. */
+.tally { display: grid; justify-items: end; line-height: 1.15 }
+
+.pace { font-size: 0.85rem; font-weight: 700; font-variant-numeric: tabular-nums; color: var(--haze) }
+.ahead { color: #8ff0b4 }
+.behind { color: #ff9aa8 }
+
 .stage { grid-area: stage; position: relative }
 
 .stage canvas {
@@ -131,7 +138,7 @@ dialog .row { margin-top: 1rem }
 /* Here the title makes way for the score, and the opening buttons may need a row each. */
 @media (width < 24rem) {
   .studio:is(.playing, .paused) h1 { position: absolute; clip-path: inset(50%) }
-  .score { margin-inline-end: auto }
+  .tally { margin-inline-end: auto }
   .studio.rehearsing { --caption-height: auto }
   .rehearsing .caption { padding-block: 0.75rem }
 }

@@ -69,15 +69,24 @@ view Header() {
   <header>
     <h1>"Riding the Scoreboard"</h1>
     if session.phase is :playing | :paused {
-      <p class="score">
-        <Icon name={icons.flower_2}/>{session.game.score().with_noun("bouquet", "bouquets")}
-      </p>
+      <div class="tally">
+        <p class="score">
+          <Icon name={icons.flower_2}/>{session.game.score().with_noun("bouquet", "bouquets")}
+        </p>
+        if session.pace is some(lead) { <Pace lead={lead}/> }
+      </div>
       <button class="icon ghost" aria-label="Pause" on.click={session.pause()}>
         <Icon name={icons.pause}/>
       </button>
     }
     <SoundButton/>
   </header>
+}
+
+view Pace(lead: Int) {
+  <p class="pace" class.ahead={lead > 0} class.behind={lead < 0}>
+    if lead > 0 { "{lead} ahead" } else if lead < 0 { "{-lead} behind" } else { "level" }
+  </p>
 }
 
 // A keydown never leaves a dialog, so this has to listen for itself.

@@ -7,6 +7,27 @@ pub fn start_show(frame_rate: Int = 20, contest: Int = 7) -> BrowserTab {
   tab
 }
 
+// Presses the button that starts a show, and plays to its end with a key held, or else untouched.
+pub fn play_show(tab: BrowserTab, button: Str, holding: Str? = none) {
+  tab.click(button)
+  if holding is some(key) { hold_key(tab, key, 193s) } else { wait(193s) }
+}
+
+pub fn open_contest(contest: Int = 5) -> BrowserTab {
+  tab = open_tab("/?contest={contest}")
+  tab.set_frame_rate(4)
+  tab
+}
+
+// Untouched, Douze catches one bouquet in each of calls 1, 2 and 7.
+pub fn finish_untouched() -> BrowserTab {
+  tab = open_contest()
+  play_show(tab, "Start the show")
+  tab
+}
+
+pub fn pace(tab: BrowserTab) -> Text? { tab.texts(css(".pace")).first() }
+
 pub fn hold_key(tab: BrowserTab, key: Str, time: Duration) {
   tab.key_down(key)
   wait(time)

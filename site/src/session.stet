@@ -8,6 +8,8 @@ import ./rules/contest { Seed, max_seed }
 import ./rules/game { Cue, Game }
 import ./rules/mascot { Controls }
 import ./rules/records { Records }
+import ./rules/run { Run }
+import ./rules/runs { Runs }
 import ./rules/timetable { Tick, call_ticks, show_ticks, tick_seconds }
 
 const unrolling_ms = 8000.0
@@ -20,6 +22,14 @@ pub var game = rehearsal(@seed)
 
 live records = storage.slot("records", Records())
 pub live best = @records.value.best(@seed)
+
+// The game carries on without a run that can't be saved, so that's no cause for alarm.
+live runs = storage.slot("runs", Runs(), shows_notice: false)
+
+// This is the run that was kept when the show started, whatever has been kept since.
+pub var rival: Run? = none
+
+pub live pace = @rival.map(run => run.pace_of(@game))
 
 // This is what the player had to beat in the game that has just ended.
 pub var earlier_best: Int? = none
@@ -50,12 +60,15 @@ pub fn choose_new_contest() {
 
 pub fn rehearse() {
   @game = rehearsal(@seed)
+  @rival = none
   @phase = :rehearsing
 }
 
 pub fn start() {
   controls.release_all()
+  read_saved()
   @game = Game(@seed)
+  @rival = @runs.value.rival(@seed, @records.value)
   @phase = :playing
 }
 
@@ -80,8 +93,13 @@ task pause_when_away {
 task refresh_records {
   loop {
     await Window.wait_for(["visibilitychange"])
-    @records.read_again()
+    read_saved()
   }
+}
+
+fn read_saved() {
+  @records.read_again()
+  @runs.read_again()
 }
 
 // Lets this much time pass, and returns what happened in it.
@@ -104,11 +122,29 @@ fn next_controls() -> Controls {
 
 fn close_show() {
   if @phase == :rehearsing { return rehearse() }
-  (contest, score) = (@seed, @game.score())
-  @earlier_best = @best
-  @records.change(it => it.enter(contest, score))
+  keep(Run(@game))
   @phase = :finished
   unroll_journey()
+}
+
+// The best is saved first, so that a run never takes the room that it needs.
+fn keep(run: Run) {
+  earlier = @records.change(it => {
+    before = copy it
+    it.enter(run.seed, run.score())
+    before
+  })
+
+  @earlier_best = earlier.best(run.seed)
+  if @records.has_failed { return }
+  earlier_runs = @runs.change(it => {
+    before = copy it
+    it.enter(run, earlier)
+    before
+  })
+
+  // A slot holds on to what it couldn't save, which would give this tab a ghost of its own.
+  if @runs.has_failed { @runs.set(earlier_runs) }
 }
 
 action unroll_journey() {

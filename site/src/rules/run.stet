@@ -42,6 +42,11 @@ fn rounded(value: F64, steps_per_unit: F64) -> u16 {
 
 pub fn Run.score(self) -> Int { @catches.size }
 
+// This is how many more bouquets the game has caught than the run had by the same tick.
+pub fn Run.pace_of(self, game: Game) -> Int {
+  game.score() - @catches.count(tick => tick <= game.show.tick)
+}
+
 // Between two footprints, it goes in a straight line.
 pub fn Run.spot_at(self, tick: Tick) -> Spot {
   Spot {

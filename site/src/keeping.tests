@@ -1,0 +1,134 @@
+// Which shows are kept to be raced. A show has a pace just when it has a rival.
+import test_tabs { BrowserTab, css, wait }
+import ./helpers { finish_untouched, hold_key, open_contest, pace, play_show, start_show }
+
+with test_tabs
+
+fn has_rival(tab: BrowserTab, contest: Int = 5) -> Bool {
+  tab.visit("/?contest={contest}")
+  tab.click("Start the show")
+  pace(tab) is not none
+}
+
+test "a first show has no pace, and is kept through a reload and a worse show" {
+  set_time_limit(300s)
+  tab = open_contest()
+  tab.click("Start the show")
+  wait(11s)
+  expect tab.texts(css(".score")) == ["1 bouquet"] and pace(tab) is none
+  expect tab.stored(:local, "runs") is none
+  wait(182s)
+  kept = tab.stored(:local, "runs")
+  tab.reload()
+  expect pace(tab) is none
+  tab.click("Start the show")
+  tab.key_down("left")
+  paces = [8s, 2750ms, 10250ms, 62s].map(time => {
+    wait(time)
+    pace(tab) else "none"
+  })
+
+  expect paces == ["level", "1 behind", "2 behind", "3 behind"]
+  wait(110s)
+  expect tab.is_visible("Your best here is 3.")
+  expect kept is not none and tab.stored(:local, "runs") == kept
+}
+
+test "a best from before there were runs stays, and gets one when it's equaled" {
+  set_time_limit(300s)
+  tab = open_contest()
+  tab.store(:local, "records", `{"bests":[[5,3]]}`)
+  play_show(tab, "Start the show", holding: "left")
+  expect tab.is_visible("Your best here is 3.") and tab.stored(:local, "runs") == `{"kept":[]}`
+  expect not has_rival(tab)
+  wait(193s)
+  expect tab.stored(:local, "records") == `{"bests":[[5,3]]}` and has_rival(tab)
+}
+
+test "an eleventh contest drops the run that was last finished longest ago, but not its best" {
+  set_time_limit(10m)
+  tab = open_contest()
+  tab.resize(320, 320)
+  for contest in [1, 2, 3, 4, 5, 6, 7, 8, 9, 10, 1, 11] {
+    tab.visit("/?contest={contest}")
+    play_show(tab, "Start the show")
+  }
+
+  expect List.filled_by(11, i => i + 1).filter(contest => not has_rival(tab, contest)) == [2]
+  tab.visit("/?contest=2")
+  expect tab.is_visible("Your best here is 2 bouquets.")
+}
+
+test "a show that began before another tab set a best has no rival, and doesn't replace that run" {
+  set_time_limit(300s)
+  (first, second) = (start_show(frame_rate: 4, contest: 5), start_show(frame_rate: 4, contest: 5))
+  second.click("Pause")
+  wait(193s)
+  kept = first.stored(:local, "runs")
+  second.click("Resume")
+  hold_key(second, "left", 100s)
+  expect pace(second) is none
+  hold_key(second, "left", 93s)
+  expect second.is_visible("You caught 0 of 96 bouquets.") and second.stored(:local, "runs") == kept
+  for tab in [first, second] {
+    tab.reload()
+    expect tab.is_visible("Your best here is 3 bouquets.") and has_rival(tab)
+    wait(11s)
+    expect tab.texts(css(".score")) == ["1 bouquet"] and pace(tab) == "level"
+  }
+}
+
+test "when two tabs finish at the same moment, the better show's run is kept" {
+  set_time_limit(300s)
+  tabs = [start_show(frame_rate: 4, contest: 5), start_show(frame_rate: 4, contest: 5)]
+  hold_key(tabs[each(0, 1)], "left", 193s)
+  tabs[1].close()
+  expect tabs[0].stored(:local, "records") == `{"bests":[[5,3]]}` and has_rival(tabs[0])
+  wait(83s)
+  expect tabs[0].texts(css(".score")) == ["3 bouquets"] and pace(tabs[0]) == "level"
+}
+
+test "a show keeps its rival when the best moves on unheard, and the next has none" {
+  set_time_limit(300s)
+  tab = finish_untouched()
+  tab.click("Play again")
+  tab.store(:local, "records", `{"bests":[[5,40]]}`, is_heard: false)
+  wait(11s)
+  expect pace(tab) == "level"
+  tab.click("Pause")
+  tab.click("Start over")
+  expect pace(tab) is none
+}
+
+test "runs that can't be read leave the best alone, and the next equal show is kept" {
+  set_time_limit(300s)
+  tab = open_contest()
+  tab.store(:local, "records", `{"bests":[[5,3]]}`)
+  cut_short = `{"kept":[{"seed":5,"catches":[1,2,3],"across":[350],"up":[0]}]}`
+  tab.store(:local, "runs", each("nonsense", cut_short))
+  expect tab.is_visible("Your best here is 3 bouquets.") and not has_rival(tab)
+  wait(193s)
+  expect tab.is_visible("Your best here is 3.") and has_rival(tab)
+}
+
+test "when storage is full, the show still ends, and the next has no rival" {
+  set_time_limit(300s)
+  tab = open_contest()
+  tab.set_storage_full(true)
+  play_show(tab, "Start the show")
+  expect tab.is_visible("You caught 3 of 96 bouquets.")
+  tab.click("Play again")
+  expect pace(tab) is none
+}
+
+test "with room for a best but not for a run, the best is saved, and there's no rival" {
+  set_time_limit(300s)
+  tab = open_contest()
+
+  // Chromium gives a site 5 MiB of characters.
+  tab.store(:local, "ballast", "x".repeat(5 * 1024 * 1024 - 2000))
+  play_show(tab, "Start the show")
+  expect tab.stored(:local, "records") == `{"bests":[[5,3]]}`
+  tab.click("Play again")
+  expect pace(tab) is none and not has_rival(tab)
+}
