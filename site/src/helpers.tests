@@ -1,4 +1,11 @@
+import json
 import test_tabs { BrowserTab, TestColor, css, open_tab, wait }
+import ./rules/contest { Seed }
+import ./rules/game { Game }
+import ./rules/mascot { Controls }
+import ./rules/records { Records }
+import ./rules/run { Run }
+import ./rules/runs { Runs }
 
 pub fn start_show(frame_rate: Int = 20, contest: Int = 7) -> BrowserTab {
   tab = open_tab("/?contest={contest}")
@@ -13,17 +20,43 @@ pub fn play_show(tab: BrowserTab, button: Str, holding: Str? = none) {
   if holding is some(key) { hold_key(tab, key, 193s) } else { wait(193s) }
 }
 
-pub fn open_contest(contest: Int = 5) -> BrowserTab {
-  tab = open_tab("/?contest={contest}")
+pub fn open_contest(browser: Str = "tab") -> BrowserTab {
+  tab = open_tab("/?contest=5", browser: browser)
   tab.set_frame_rate(4)
   tab
 }
 
-// Untouched, Douze catches one bouquet in each of calls 1, 2 and 7.
-pub fn finish_untouched() -> BrowserTab {
+pub fn played(contest: Seed, player: fn(Game) -> Controls) -> Game {
+  var game = Game(contest)
+  while not game.show.is_over() { _ = game.advance(player(game)) }
+
+  game
+}
+
+// Douze catches one bouquet in each of calls 1, 2 and 7.
+pub fn untouched_game() -> Game { played(5, _ => Controls {}) }
+
+// This is what the page saves for a first game, as keeping.tests shows.
+pub fn saved_runs(game: Game) -> Text {
+  var runs = Runs()
+  runs.enter(Run(game), Records())
+  json.encode(runs)
+}
+
+// Sets the browser up as if that game had been played in it, which is quicker than playing it.
+pub fn keep_game(tab: BrowserTab, game: Game) {
+  tab.store(:local, "records", "\{\"bests\":[[{game.show.contest.seed},{game.score()}]]}")
+  tab.store(:local, "runs", saved_runs(game))
+}
+
+pub fn open_with_rival() -> BrowserTab {
   tab = open_contest()
-  play_show(tab, "Start the show")
+  keep_game(tab, untouched_game())
   tab
+}
+
+pub fn ghost_whereabouts(tab: BrowserTab) -> Text? {
+  (try tab.name_of(css("canvas")).cut_text("The ghost is ").1).cut('.').0
 }
 
 pub fn pace(tab: BrowserTab) -> Text? { tab.texts(css(".pace")).first() }

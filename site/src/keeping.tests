@@ -1,6 +1,8 @@
 // Which shows are kept to be raced. A show has a pace just when it has a rival.
 import test_tabs { BrowserTab, css, wait }
-import ./helpers { finish_untouched, hold_key, open_contest, pace, play_show, start_show }
+import ./helpers {
+  hold_key, open_contest, open_with_rival, pace, play_show, saved_runs, start_show, untouched_game,
+}
 
 with test_tabs
 
@@ -31,7 +33,7 @@ test "a first show has no pace, and is kept through a reload and a worse show" {
   expect paces == ["level", "1 behind", "2 behind", "3 behind"]
   wait(110s)
   expect tab.is_visible("Your best here is 3.")
-  expect kept is not none and tab.stored(:local, "runs") == kept
+  expect kept == saved_runs(untouched_game()) and tab.stored(:local, "runs") == kept
 }
 
 test "a best from before there were runs stays, and gets one when it's equaled" {
@@ -90,8 +92,8 @@ test "when two tabs finish at the same moment, the better show's run is kept" {
 
 test "a show keeps its rival when the best moves on unheard, and the next has none" {
   set_time_limit(300s)
-  tab = finish_untouched()
-  tab.click("Play again")
+  tab = open_with_rival()
+  tab.click("Start the show")
   tab.store(:local, "records", `{"bests":[[5,40]]}`, is_heard: false)
   wait(11s)
   expect pace(tab) == "level"

@@ -6,6 +6,7 @@ import ./paint/chart { Chart }
 import ./paint/closing { closing_ceiling, paint_closing }
 import ./paint/scene { live_ceiling, paint_live, with_room_for_play }
 import ./paint/sparkles { Sparkles }
+import ./rules/mascot { Mascot }
 import ./rules/timetable { show_ticks }
 import ./session
 import ./sound
@@ -22,13 +23,21 @@ var sparkles = Sparkles()
 
 live standings = session.game.show.board.rows.map(row => "{row.country.title} {row.total}")
 
-live whereabouts = match session.game.mascot.motion {
-  :standing(country) => "standing on {country.title}"
-  :climbing(country) => "climbing {country.title}"
-  :hopping | :flying | :falling => "in the air"
+live ghost_sentence = if session.phase != :finished and session.rival is some(run) {
+  "The ghost is {whereabouts(run.ghost_in(session.game.show))}. "
+} else {
+  ""
 }
 
-live description = "A bar chart: {@standings.join(", ")}. Douze is {@whereabouts}."
+live description = "A bar chart: {@standings.join(", ")}. {@ghost_sentence}Douze is {whereabouts(session.game.mascot)}."
+
+fn whereabouts(mascot: Mascot) -> Text {
+  match mascot.motion {
+    :standing(country) => "standing on {country.title}"
+    :climbing(country) => "climbing {country.title}"
+    :hopping | :flying | :falling => "in the air"
+  }
+}
 
 pub view Stage() {
   <canvas
@@ -113,9 +122,9 @@ fn paint(pen: Pen, chart: Chart) {
   if session.phase == :finished {
     paint_closing(pen, chart, session.game, session.traced)
   } else if session.wants_calm() {
-    paint_live(pen, chart, session.game, 0.0)
+    paint_live(pen, chart, session.game, session.rival, 0.0)
   } else {
-    paint_live(pen, chart, session.game, timetable.seconds(session.game.show.tick))
+    paint_live(pen, chart, session.game, session.rival, timetable.seconds(session.game.show.tick))
     @sparkles.paint(pen, chart)
   }
 }

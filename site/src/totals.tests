@@ -2,10 +2,13 @@
 // invisible, so whatever would be in front of the digits, or behind them, shows in their place.
 import random
 import test_tabs { BrowserTab, TestColor, css, wait }
-import ./helpers { hex, start_show, whereabouts }
+import ./helpers {
+  ghost_whereabouts, hex, keep_game, open_contest, open_with_rival, played, start_show, whereabouts,
+}
 import ./paint/brush { Lettering, Pen }
 import ./paint/chart { Chart }
 import ./rules/countries { Country }
+import ./rules/mascot { Controls }
 
 with test_tabs, Transcript = Notepad {}, Lettering = NotingInk {}
 
@@ -167,4 +170,45 @@ test "her total keeps still as she runs along its bar, turns back and hops" {
     expect total.x == first.x and total.y.is_near(first.y, 0.1)
     expect (whereabouts(tab) == "standing on Glitzerland") == (step < 14)
   }
+}
+
+test "the 0 of the bar that the ghost stands on is in plain sight" {
+  set_time_limit(180s)
+  (width, height) = each((1280, 800), (320, 320))
+  tab = open_with_rival()
+  tab.resize(width, height)
+  tab.set_reduced_motion(true)
+  tab.click("Start the show")
+  tab.key_down("left")
+  wait(7750ms)
+  (total, chart) = (total_of(read_frame(), :glitzerland), chart_of(tab))
+  expect ghost_whereabouts(tab) == "standing on Glitzerland"
+  expect total.text == "0" and total.x == chart.x(6.5)
+  expect is_in_plain_sight(tab, total, font_size(tab, chart, total, :glitzerland), :glitzerland)
+}
+
+// The rival runs to and fro, so it crosses totals that are in their bars and over them.
+test "the ghost changes no pixel of any total that it passes" {
+  set_time_limit(10m)
+  tabs = [open_contest(browser: "alone"), open_contest(browser: "haunted")]
+  keep_game(tabs[1], played(5, game => Controls {
+    heading: if game.show.tick / 300 % 2 == 0 { 1.0 } else { -1.0 },
+  }))
+
+  for tab in tabs {
+    tab.set_reduced_motion(true)
+    tab.click("Start the show")
+  }
+
+  wait(3s)
+  for _ in 0..12 {
+    frame = read_frame()
+    for country in Country.all {
+      total = total_of(frame, country)
+      looks = tabs.map(tab => colors_at_digits(tab, total, 17.6, [-0.8, 0.8]))
+      expect looks[0] == looks[1]
+    }
+  }
+
+  expect ghost_whereabouts(tabs[1]) is not none
 }

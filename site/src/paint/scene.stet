@@ -2,12 +2,14 @@
 import ../rules/bars { all_bars, bar_of, tallest }
 import ../rules/bouquets { highest_above_leader }
 import ../rules/game { Game }
+import ../rules/run { Run }
 import ./backdrop { paint_arena, paint_floor, paint_grid }
 import ./brush { Pen }
 import ./chart { Chart }
 import ./columns { paint_columns }
+import ./ghost { paint_ghost }
 import ./sprites { paint_hanging_bouquets, paint_mascot }
-import ./totals { behind_next_total, paint_sign }
+import ./totals { behind_next_total, behind_totals, paint_sign }
 import ./votes { paint_next_award }
 
 // The axis stretches to keep the highest bouquet in view, and the top of the mascot's flight.
@@ -23,7 +25,7 @@ pub fn with_room_for_play(chart: Chart, game: Game) -> Chart {
     .with_room_at(game.mascot.y)
 }
 
-pub fn paint_live(pen: Pen, chart: Chart, game: Game, seconds: F64) {
+pub fn paint_live(pen: Pen, chart: Chart, game: Game, ghost: read Run?, seconds: F64) {
   // The sign is only ever given its bar's own total, and that bar is where the rules have it.
   claim before paint_sign(_, _, bar, total) {
     identical(bar, bar_of(game.show, bar.country)) and total == game.show.board.total(bar.country)
@@ -34,6 +36,14 @@ pub fn paint_live(pen: Pen, chart: Chart, game: Game, seconds: F64) {
   paint_grid(pen, chart)
   paint_floor(pen, chart)
   paint_columns(pen, chart, game.show, footing: footing?.country)
+  if ghost is some(run) {
+    // Pale digits need the dark around them. Those of her own bar are on a sign, which comes later.
+    others = all_bars(game.show).filter(bar => bar.country != footing?.country)
+    behind_totals(pen, chart, game.show, others, 2.0 * chart.sprite_scale(), () => {
+      paint_ghost(pen, chart, run.ghost_in(game.show), seconds)
+    })
+  }
+
   paint_hanging_bouquets(pen, chart, game, seconds)
   paint_next_award(pen, chart, game.show)
   if footing is some(bar) {

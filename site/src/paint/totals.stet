@@ -2,6 +2,7 @@
 import browser
 import ../rules/bars { Bar, all_bars, bar_of }
 import ../rules/game { Game }
+import ../rules/show { Show }
 import ./brush { Pen, chalk, ink, label, line }
 import ./chart { Chart }
 
@@ -77,13 +78,21 @@ pub fn paint_sign(pen: Pen, chart: Chart, bar: Bar, total: Int) {
 // what's drawn off it.
 pub fn behind_next_total(pen: Pen, chart: Chart, game: Game, draw: fn()) {
   bar = next_bar(game) else return draw()
-  at = place_total(chart, chart.y(bar.height), false)
-  width = digits_width(game.show.board.total(bar.country), at)
+  behind_totals(pen, chart, game.show, [bar], 0.0, draw)
+}
+
+// This keeps what's drawn off these bars' totals, and a margin of pixels away to each side.
+pub fn behind_totals(pen: Pen, chart: Chart, show: Show, bars: [Bar], margin: F64, draw: fn()) {
   pen.save()
-  pen.begin_path()
-  pen.rect(0, 0, chart.width, chart.height)
-  pen.rect(chart.x(bar.middle()) - width / 2.0, at.y - at.size / 2.0, width, at.size)
-  pen.clip(:evenodd)
+  for bar in bars {
+    at = place_total(chart, chart.y(bar.height), false)
+    width = digits_width(show.board.total(bar.country), at) + 2.0 * margin
+    pen.begin_path()
+    pen.rect(0, 0, chart.width, chart.height)
+    pen.rect(chart.x(bar.middle()) - width / 2.0, at.y - at.size / 2.0, width, at.size)
+    pen.clip(:evenodd)
+  }
+
   draw()
   pen.restore()
 }

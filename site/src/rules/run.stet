@@ -1,8 +1,11 @@
 // A run is what's saved of a finished game, which is enough for a ghost to retrace it.
 import json { Json }
+import ./bars { all_bars }
 import ./contest { Seed }
 import ./game { Game }
 import ./journey { Spot, footprint_ticks }
+import ./mascot { Mascot }
+import ./show { Show }
 import ./timetable { Tick, show_ticks }
 
 const footprint_count = show_ticks / footprint_ticks + 1
@@ -53,6 +56,17 @@ pub fn Run.spot_at(self, tick: Tick) -> Spot {
     tick,
     x: between(@across, tick) / steps_per_place,
     y: between(@up, tick) / steps_per_point,
+  }
+}
+
+// A run has only footprints, so its ghost is taken to be standing when it's at the top of a bar.
+pub fn Run.ghost_in(self, show: Show) -> Mascot {
+  spot = @spot_at(show.tick)
+  footing = all_bars(show).first_where(bar => bar.spans(spot.x) and bar.height.is_near(spot.y, 0.5))
+  Mascot {
+    x: spot.x,
+    y: spot.y,
+    motion: if footing is some(bar) { :standing(bar.country) } else { :flying },
   }
 }
 

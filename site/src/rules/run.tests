@@ -29,3 +29,20 @@ test "a saved run has each catch, and is within a hundredth of a place and a ten
 test "a run that stops short of the show's end can't be read" {
   expect json.try_decode<Run>(`{"seed":5,"catches":[],"across":[350,350],"up":[0,0]}`) is none
 }
+
+test "on every tick of the same play, the pace is level, and the ghost stands where Douze does" {
+  set_time_limit(120s)
+  var game = Game(5)
+  while not game.show.is_over() { _ = game.advance(Controls {}) }
+
+  run = Run(game)
+  game = Game(5)
+  while not game.show.is_over() {
+    _ = game.advance(Controls {})
+    expect run.pace_of(game) == 0
+    if game.show.tick % footprint_ticks == 0 and game.mascot.motion is :standing(_) {
+      ghost = run.ghost_in(game.show)
+      expect ghost.motion is :standing(_) and ghost.x.is_near(game.mascot.x, 0.01)
+    }
+  }
+}

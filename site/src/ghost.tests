@@ -1,0 +1,112 @@
+// What the ghost does on the stage. These are all in contest 5.
+import test_tabs { BrowserTab, TestColor, css, wait }
+import ./helpers {
+  color_on_chart, ghost_whereabouts, hex, keep_game, open_contest, open_with_rival, pace, play_show,
+  played, saved_runs, standings, untouched_game,
+}
+import ./rules/autopilot { autopilot }
+
+with test_tabs
+
+// Of all that's in the sky, only the ghost is this pale and this blue.
+fn is_pale(color: TestColor) -> Bool { color.b > color.g > color.r > 140 }
+
+// This looks at its cheeks, which are beside the total of a short bar.
+fn has_ghost_at(tab: BrowserTab, place: F64, points: F64, ceiling: F64) -> Bool {
+  [-0.09, 0.09].all(aside => is_pale(color_on_chart(tab, place + aside, points + 3.6, ceiling)))
+}
+
+// These are the places that have an arrow over their middle.
+fn arrows(tab: BrowserTab) -> List<Int> {
+  List.filled_by(8, place => place).filter(place => {
+    hex(tab.color_at(css("canvas"), 48.0 + (F64(place) + 0.5) * 112.5 + 3.0, 12.0)) == "#e4f1ff"
+  })
+}
+
+test "the ghost stands in seventh place, and an arrow marks it when it's thrown off the stage" {
+  set_time_limit(120s)
+  tab = open_with_rival()
+  expect ghost_whereabouts(tab) is none
+  tab.set_frame_rate(5)
+  tab.click("Start the show")
+  tab.key_down("left")
+  wait(8s)
+  expect pace(tab) == "level" and ghost_whereabouts(tab) == "standing on Glitzerland"
+  expect has_ghost_at(tab, 6.5, 0.0, 84.0) and arrows(tab) == []
+  wait(2600ms)
+  expect pace(tab) == "1 behind" and arrows(tab) == [6]
+
+  // The axis is as it would be for Douze alone, with the leader's 12 below a ceiling of 88.
+  expect hex(color_on_chart(tab, 0.85, 11.5, 88.0)) == "#b895ff"
+  expect hex(color_on_chart(tab, 0.85, 12.5, 88.0)) != "#b895ff"
+
+  // Now only its head is out of sight, and then none of it is.
+  wait(200ms)
+  expect arrows(tab) == [6]
+  wait(400ms)
+  expect arrows(tab) == [] and ghost_whereabouts(tab) == "in the air"
+}
+
+test "the ghost stops in a pause, starts over with the show, and isn't in the rehearsal" {
+  set_time_limit(120s)
+  tab = open_with_rival()
+  tab.click("Start the show")
+  tab.key_down("left")
+  wait(9s)
+  tab.click("Pause")
+  wait(5s)
+  expect has_ghost_at(tab, 6.5, 0.0, 84.0) and pace(tab) == "level"
+  tab.click("Resume")
+  wait(3s)
+  expect pace(tab) == "1 behind"
+  tab.click("Pause")
+  tab.click("Start over")
+  tab.key_repeat("left")
+  wait(1500ms)
+  expect has_ghost_at(tab, 3.5, 0.0, 76.0) and pace(tab) == "level"
+  tab.click("Pause")
+  tab.click("Leave")
+  expect ghost_whereabouts(tab) is none
+}
+
+test "an equal show doesn't replace the ghost, and a better one does" {
+  set_time_limit(10m)
+  tab = open_contest()
+  play_show(tab, "Start the show", holding: "right")
+  expect tab.is_visible("You caught 0 of 96 bouquets.")
+  play_show(tab, "Play again", holding: "left")
+  expect tab.is_visible("You caught 0 of 96 bouquets.")
+  tab.click("Play again")
+  wait(8s)
+  expect has_ghost_at(tab, 7.85, 0.0, 84.0)
+  wait(3s)
+  expect pace(tab) == "1 ahead"
+  wait(182s)
+  tab.click("Play again")
+  tab.key_down("left")
+  wait(8s)
+  expect has_ghost_at(tab, 6.5, 0.0, 84.0) and not has_ghost_at(tab, 7.85, 0.0, 84.0)
+}
+
+test "the same play keeps level with its ghost on every frame" {
+  set_time_limit(10m)
+  tab = open_with_rival()
+  tab.click("Start the show")
+  always(() => pace(tab) == "level", () => wait(191750ms))
+  wait(1s)
+  expect tab.is_visible("You caught 3 of 96 bouquets.")
+}
+
+// With the best wiped during the show, the page saves it, with every catch and footprint.
+test "a ghost that reaches most of the bouquets first changes no vote, catch or footprint" {
+  set_time_limit(300s)
+  tab = open_contest()
+  keep_game(tab, played(5, autopilot))
+  tab.click("Start the show")
+  tab.store(:local, "records", none)
+  wait(191s)
+  expect (pace(tab) else "").ends_with(" behind")
+  wait(2s)
+  expect standings(tab).starts_with("A bar chart: Discovia 89, Glitzerland 83, Marzipania 64,")
+  expect tab.stored(:local, "runs") == saved_runs(untouched_game())
+}
