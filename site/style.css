@@ -107,6 +107,8 @@ h1 {
 
 .flag { flex: none; width: 1.7rem; border-radius: 2px }
 
+.ghost-switch { flex: none; margin: 0; white-space: nowrap }
+
 dialog { max-width: 24rem; border-color: var(--edge); background: var(--panel) }
 dialog .row { margin-top: 1rem }
 

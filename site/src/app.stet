@@ -4,6 +4,7 @@ import widgets/dialog
 import widgets/toasts
 import ./call { Call }
 import ./controls
+import ./ghost_switch { GhostSwitch }
 import ./notebook { Notebook }
 import ./paint/brush { CanvasLettering, Lettering }
 import ./results { Results, Retrace }
@@ -98,6 +99,7 @@ view PauseDialog() {
       <button class="primary" autofocus on.click={session.resume()}>"Resume"</button>
       <button on.click={session.start()}>"Start over"</button>
       <button on.click={session.rehearse()}>"Leave"</button>
+      if session.rival is not none { <GhostSwitch/> }
     </div>
   </dialog.Dialog>
 }

@@ -1,5 +1,6 @@
 import test_tabs { BoundingBox, BrowserTab, css, open_blank_tab, open_tab, role, wait }
-import ./helpers { standings, start_show }
+import ./helpers { keep_game, pace, played, standings, start_show }
+import ./rules/autopilot { autopilot }
 
 with test_tabs
 
@@ -146,6 +147,35 @@ test "in any window from 320 by 320, no control is cut off, and all that's used 
   expect tab.is_visible("Play again") and sizes_that_cut_off(tab, is_playing: false) == []
 }
 
+// This contest has the longest number, and its rival ends far ahead.
+test "in any window from 320 by 320, the Ghost switch and the pace fit, and take nothing from the stage" {
+  set_time_limit(10m)
+  tab = open_on_phone()
+  tab.visit("/?contest=99999")
+  keep_game(tab, played(99_999, autopilot))
+  expect tab.is_visible("Ghost") and sizes_that_cut_off(tab, is_playing: false) == []
+  tab.resize(320, 320)
+  tab.tap("Start the show")
+  wait(60s)
+  expect (pace(tab) else "").size == "10 behind".size
+  expect sizes_that_cut_off(tab, is_playing: true) == []
+  with_pace = stage_heights(tab)
+  tab.resize(320, 320)
+  tab.tap("Pause")
+  screen = BoundingBox { x: 0.0, y: 0.0, width: 320.0, height: 320.0 }
+  expect tab.bounding_boxes(css("dialog, dialog :is(button, label)"))
+    .all(box => is_inside(box, screen))
+  tab.tap("Ghost")
+  expect pace(tab) is none and stage_heights(tab) == with_pace
+}
+
+fn stage_heights(tab: BrowserTab) -> List<F64> {
+  [(320, 320), (384, 480), (640, 320), (1280, 800)].map(((width, height)) => {
+    tab.resize(width, height)
+    tab.bounding_box(css("canvas")).height
+  })
+}
+
 // These are common phones' widths, and those next to where the styles change.
 const window_widths = [320, 344, 360, 383, 384, 568, 639, 640, 832, 1087, 1088]
 
@@ -163,7 +193,7 @@ fn sizes_that_cut_off(
     screen = BoundingBox { x: 0.0, y: top, width: F64(width), height: reach }
     ["header", ".caption"].any(part => {
       frame = tab.bounding_box(css(part))
-      pieces = tab.bounding_boxes(css("{part} :is(button, input, h2, p, li)"))
+      pieces = tab.bounding_boxes(css("{part} :is(button, input, label, h2, p, li)"))
       not (is_inside(frame, screen) and pieces.all(piece => is_inside(piece, frame)))
     })
   })

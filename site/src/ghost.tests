@@ -110,3 +110,34 @@ test "a ghost that reaches most of the bouquets first changes no vote, catch or 
   expect standings(tab).starts_with("A bar chart: Discovia 89, Glitzerland 83, Marzipania 64,")
   expect tab.stored(:local, "runs") == saved_runs(untouched_game())
 }
+
+test "the Ghost switch is there only with a run to race, hides the ghost and the pace, and is remembered" {
+  set_time_limit(180s)
+  tab = open_contest()
+  expect not tab.is_visible("Ghost")
+  tab.click("Start the show")
+  keep_game(tab, untouched_game())
+  tab.click("Pause")
+  expect not tab.is_visible("Ghost")
+  tab.click("Leave")
+  expect tab.is_checked("Ghost")
+  tab.set_frame_rate(10)
+  tab.click("Start the show")
+  wait(10300ms)
+  tab.click("Pause")
+  wait(3s)
+  expect pace(tab) == "level" and ghost_whereabouts(tab) == "in the air"
+  tab.press_in("Ghost", "space")
+  expect pace(tab) is none and ghost_whereabouts(tab) is none and tab.is_visible("Resume")
+  tab.reload()
+  expect not tab.is_checked("Ghost")
+  tab.set_frame_rate(4)
+  tab.click("Start the show")
+  tab.key_down("left")
+  wait(8s)
+  expect pace(tab) is none and not has_ghost_at(tab, 6.5, 0.0, 84.0)
+  tab.click("Pause")
+  tab.click("Ghost")
+  wait(250ms)
+  expect pace(tab) == "level" and has_ghost_at(tab, 6.5, 0.0, 84.0)
+}

@@ -29,7 +29,12 @@ live runs = storage.slot("runs", Runs(), shows_notice: false)
 // This is the run that was kept when the show started, whatever has been kept since.
 pub var rival: Run? = none
 
-pub live pace = @rival.map(run => run.pace_of(@game))
+pub live has_kept_run = @runs.value.rival(@seed, @records.value) is not none
+
+live ghost_switch = storage.slot("ghost", true)
+pub live is_ghost_on = @ghost_switch.value
+pub live ghost = if @is_ghost_on { @rival } else { none }
+pub live pace = @ghost.map(run => run.pace_of(@game))
 
 // This is what the player had to beat in the game that has just ended.
 pub var earlier_best: Int? = none
@@ -76,6 +81,8 @@ pub fn pause() {
   controls.release_all()
   if @phase == :playing { @phase = :paused }
 }
+
+pub fn switch_ghost(is_on: Bool) { @ghost_switch.set(is_on) }
 
 pub fn resume() {
   if @phase == :paused { @phase = :playing }

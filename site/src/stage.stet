@@ -23,7 +23,7 @@ var sparkles = Sparkles()
 
 live standings = session.game.show.board.rows.map(row => "{row.country.title} {row.total}")
 
-live ghost_sentence = if session.phase != :finished and session.rival is some(run) {
+live ghost_sentence = if session.phase != :finished and session.ghost is some(run) {
   "The ghost is {whereabouts(run.ghost_in(session.game.show))}. "
 } else {
   ""
@@ -122,9 +122,9 @@ fn paint(pen: Pen, chart: Chart) {
   if session.phase == :finished {
     paint_closing(pen, chart, session.game, session.traced)
   } else if session.wants_calm() {
-    paint_live(pen, chart, session.game, session.rival, 0.0)
+    paint_live(pen, chart, session.game, session.ghost, 0.0)
   } else {
-    paint_live(pen, chart, session.game, session.rival, timetable.seconds(session.game.show.tick))
+    paint_live(pen, chart, session.game, session.ghost, timetable.seconds(session.game.show.tick))
     @sparkles.paint(pen, chart)
   }
 }

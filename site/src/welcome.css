@@ -47,8 +47,17 @@
   .start-bar p { font-size: 0.8rem }
 }
 
+/* Here the Ghost switch shares a line with the contest's number, which mustn't wrap. */
+@media (width < 48rem), (68rem <= width < 75rem) {
+  .start-bar.has-switch { gap: 0.5rem }
+  .start-bar.has-switch .primary { padding-inline: 0.75rem }
+  .start-bar.has-switch h2 { font-size: 1rem }
+  .start-bar.has-switch p { font-size: 0.8rem }
+}
+
 @media (width < 40rem) {
   .start-bar { flex-wrap: wrap; gap: 0.5rem }
   .start-bar > div { flex-basis: 100% }
+  .start-bar.has-switch > div { flex-basis: calc(100% - 7rem) }
   .start-bar .primary { flex: 1; padding-block: 0.5rem }
 }
