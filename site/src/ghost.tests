@@ -1,7 +1,7 @@
 // What the ghost does on the stage. These are all in contest 5.
 import test_tabs { BrowserTab, TestColor, css, wait }
 import ./helpers {
-  color_on_chart, ghost_whereabouts, hex, keep_game, open_contest, open_with_rival, pace, play_show,
+  account_rows, calls_with, color_on_chart, ghost_whereabouts, hex, keep_game, open_contest, open_with_rival, pace, play_show,
   played, saved_runs, standings, untouched_game,
 }
 import ./rules/autopilot { autopilot }
@@ -82,6 +82,8 @@ test "an equal show doesn't replace the ghost, and a better one does" {
   wait(3s)
   expect pace(tab) == "1 ahead"
   wait(182s)
+  expect account_rows(tab).last() == "Total 4 of 16 threw her 3 0"
+  expect calls_with(tab, "better") == [1, 2, 7] and calls_with(tab, "worse") == []
   tab.click("Play again")
   tab.key_down("left")
   wait(8s)

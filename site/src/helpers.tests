@@ -59,6 +59,13 @@ pub fn ghost_whereabouts(tab: BrowserTab) -> Text? {
   (try tab.name_of(css("canvas")).cut_text("The ghost is ").1).cut('.').0
 }
 
+pub fn account_rows(tab: BrowserTab) -> List<Text> { tab.texts(css(".account tbody tr")) }
+
+// These are the numbers of the calls whose rows have these words.
+pub fn calls_with(tab: BrowserTab, words: Str) -> List<Int> {
+  account_rows(tab).filter(row => row.contains(words)).filter_map(row => row.cut(' ').0.to_int())
+}
+
 pub fn pace(tab: BrowserTab) -> Text? { tab.texts(css(".pace")).first() }
 
 pub fn hold_key(tab: BrowserTab, key: Str, time: Duration) {

@@ -1,6 +1,7 @@
 // What surrounds the closing chart: the player's figures, the standings, and a slider for the
 // trace.
 import extra/data_table
+import ./account { Account }
 import ./flag { Flag }
 import ./rules/bouquets { bouquet_count }
 import ./rules/contest { ballot_count }
@@ -38,6 +39,7 @@ pub view Results() {
     <button on.click={sharing.copy_link(session.seed)}>"Copy link"</button>
   </div>
   <Standings/>
+  <Account/>
 }
 
 view Standings() {

@@ -11,6 +11,9 @@ pub const show_ticks = ballot_count * call_ticks
 
 pub type Tick = Int where 0 <= it <= show_ticks
 
+// Calls are numbered from 0.
+pub type Call = Int where 0 <= it < ballot_count
+
 // These are the ticks of a call at which its awards land. The bigger ones keep us waiting longer.
 const landings: [Int; scale.size] = [192, 336, 564, 840, 1152]
 

@@ -1,0 +1,28 @@
+.account { flex: none }
+.account h2 { padding-bottom: 0.5rem }
+
+/* It borrows some of the panel's padding, so that the longest names fit beside a scroll bar. */
+.calls { --border: #35246b; margin-inline: -0.75rem; padding-inline: 0; font-size: 0.75rem }
+.calls :global(table) { width: 100%; min-width: 0; table-layout: auto }
+.calls :global(tr) { --row-background: var(--panel) }
+
+.calls :global(:is(th, td)) {
+  width: auto;
+  height: auto;
+  padding: 0.3rem 0.15rem;
+  font-size: inherit;
+  line-height: 1.25;
+  vertical-align: top;
+}
+
+.calls :global(:is(th, td):last-child) { padding-inline-end: 0.5rem }
+.calls :global(thead th) { background: none }
+.calls :global(thead th:first-child) { padding-inline-start: 1.65rem }
+
+small { display: block; font-size: 0.7rem; color: var(--haze) }
+.thrown { color: var(--gold) }
+.better { color: #8ff0b4 }
+.worse { color: #ff9aa8 }
+
+.calling { display: block; padding-inline-start: 1.5rem }
+.calling b { float: left; width: 1.2rem; margin-inline-start: -1.5rem; text-align: end }
