@@ -1,10 +1,12 @@
 .account { flex: none }
-.account h2 { padding-bottom: 0.5rem }
+.account p { padding-bottom: 0.5rem; font-size: 0.8rem }
 
 /* It borrows some of the panel's padding, so that the longest names fit beside a scroll bar. */
 .calls { --border: #35246b; margin-inline: -0.75rem; padding-inline: 0; font-size: 0.75rem }
 .calls :global(table) { width: 100%; min-width: 0; table-layout: auto }
 .calls :global(tr) { --row-background: var(--panel) }
+.calls :global(tr:has(button:hover)) { --row-background: #25174f }
+.calls :global(tr:has([aria-current="true"])) { --row-background: #35246b }
 
 .calls :global(:is(th, td)) {
   width: auto;

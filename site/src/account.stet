@@ -2,6 +2,7 @@
 import fields
 import extra/data_table
 import ./rules/account { Entry, account }
+import ./rules/timetable { Call }
 import ./session
 
 // The line after the last entry has the totals.
@@ -28,6 +29,7 @@ pub view Account() {
 
   <section class="account">
     <h2>"Call by call"</h2>
+    <p class="muted">"Choose a call to watch it again."</p>
     <data_table.Table table={@table} label="Call by call" cards={false} class="calls">
       view cell(line, field) {
         match @entries.get(line.index) {
@@ -39,11 +41,21 @@ pub view Account() {
   </section>
 }
 
+// On a phone, the stage is well above the table. Elsewhere the page has nowhere to scroll.
+fn watch(call: Call) {
+  session.replay_call(call)
+  Window.scroll_to("stage")
+}
+
 view Cell(entry: Entry, field: Str) {
   match field {
-    "call" => <span class="calling">
+    "call" => <button
+      class="calling plain row-link"
+      aria-current={if session.replayed_call == entry.call { "true" } else { none }}
+      on.click={watch(entry.call)}
+    >
       <b>"{entry.call + 1} "</b>"{entry.voter.title}'s "<small>{entry.round.title}</small>
-    </span>
+    </button>
     "twelve" => {
       "{entry.twelve_to.title} "
       if entry.was_thrown {

@@ -23,7 +23,7 @@ view Page() {
     on.keyup={controls.release_key(event)}
   >
     <Header/>
-    <div class="stage"><Stage/></div>
+    <div id="stage" class="stage"><Stage/></div>
     <div class="caption">
       match session.phase {
         :rehearsing => <StartBar/>

@@ -1,5 +1,5 @@
 import test_tabs { BoundingBox, BrowserTab, css, open_blank_tab, open_tab, role, wait }
-import ./helpers { keep_game, pace, played, standings, start_show }
+import ./helpers { calls_with, keep_game, pace, played, standings, start_show }
 import ./rules/autopilot { autopilot }
 
 with test_tabs
@@ -145,6 +145,9 @@ test "in any window from 320 by 320, no control is cut off, and all that's used 
 
   wait(13s)
   expect tab.is_visible("Play again") and sizes_that_cut_off(tab, is_playing: false) == []
+  tab.tap("{calls_with(tab, "San Tremolo's public")[0]} San Tremolo's public")
+  wait(12s)
+  expect tab.is_visible("Whole show") and sizes_that_cut_off(tab, is_playing: false) == []
 }
 
 // This contest has the longest number, and its rival ends far ahead.

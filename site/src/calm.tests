@@ -1,21 +1,12 @@
 // What the page does for someone who prefers less motion.
-import test_tabs { BrowserTab, TestColor, css, wait }
-import ./helpers { hex, hold_key, start_show }
+import test_tabs { BrowserTab, css, wait }
+import ./helpers { hex, hold_key, picture, start_show }
 import ./paint/chart { Chart }
 import ./rules/countries { Country }
 
 with test_tabs
 
 const slider = "Retrace your journey"
-
-// This samples the first bar's column closely, where any change of the axis shows, and the rest of
-// the canvas in a grid.
-fn picture(tab: BrowserTab) -> List<TestColor> {
-  box = tab.bounding_box(css("canvas"))
-  column = List.filled_by(150, i => (0.14, F64(i) / 150.0))
-  grid = List.filled_by(150, i => (F64(i % 15) / 15.0, F64(i / 15) / 10.0))
-  (column + grid).map(((x, y)) => tab.color_at(css("canvas"), x * box.width, y * box.height))
-}
 
 fn keeps_still(tab: BrowserTab) -> Bool {
   at_first = picture(tab)

@@ -1,8 +1,8 @@
 // What the ghost does on the stage. These are all in contest 5.
 import test_tabs { BrowserTab, TestColor, css, wait }
 import ./helpers {
-  account_rows, calls_with, color_on_chart, ghost_whereabouts, hex, keep_game, open_contest, open_with_rival, pace, play_show,
-  played, saved_runs, standings, untouched_game,
+  account_rows, calls_with, color_on_chart, ghost_whereabouts, hex, keep_game, open_contest,
+  open_with_rival, pace, play_show, played, saved_runs, standings, untouched_game,
 }
 import ./rules/autopilot { autopilot }
 

@@ -2,7 +2,12 @@ import ./session
 
 pub view GhostSwitch() {
   <label class="ghost-switch">
-    <input type="checkbox" role="switch" checked={session.is_ghost_on} on.change={session.switch_ghost(checked)}/>
+    <input
+      type="checkbox"
+      role="switch"
+      checked={session.is_ghost_on}
+      on.change={session.switch_ghost(checked)}
+    />
     "Ghost"
   </label>
 }

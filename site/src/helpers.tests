@@ -105,4 +105,13 @@ pub fn color_on_chart(tab: BrowserTab, place: F64, points: F64, ceiling: F64) ->
   tab.color_at(css("canvas"), 48.0 + place * 112.5, floor * (1.0 - points / ceiling))
 }
 
+// This samples the first bar's column closely, where any change of the axis shows, and the rest of
+// the canvas in a grid.
+pub fn picture(tab: BrowserTab) -> List<TestColor> {
+  box = tab.bounding_box(css("canvas"))
+  column = List.filled_by(150, i => (0.14, F64(i) / 150.0))
+  grid = List.filled_by(150, i => (F64(i % 15) / 15.0, F64(i / 15) / 10.0))
+  (column + grid).map(((x, y)) => tab.color_at(css("canvas"), x * box.width, y * box.height))
+}
+
 pub fn hex(color: TestColor) -> Text { "#{color.r.hex(2)}{color.g.hex(2)}{color.b.hex(2)}" }

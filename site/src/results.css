@@ -36,6 +36,9 @@
 .retrace label { font-weight: 700 }
 .retrace p { color: var(--haze); font-variant-numeric: tabular-nums }
 
+.track { display: flex; flex-basis: 100%; align-items: center; gap: 0.75rem }
+.track button { flex: none; height: 2rem; min-height: 0 }
+
 /* The track has the colors of the line, so it's also the chart's key. */
 .retrace input {
   appearance: none;
@@ -43,6 +46,8 @@
   height: 1.75rem;
   background: linear-gradient(to right in hsl longer hue, hsl(190 100% 74%), hsl(45 100% 74%)) center / 100% 6px no-repeat;
 }
+
+.replaying input { min-width: 0; background-image: linear-gradient(var(--gold), var(--gold)) }
 
 .retrace input::-webkit-slider-runnable-track { height: 6px; background: none }
 .retrace input::-moz-range-track { background: none }

@@ -6,7 +6,7 @@ import ./flag { Flag }
 import ./rules/bouquets { bouquet_count }
 import ./rules/contest { ballot_count }
 import ./rules/standings { Standing, billing, final_standings, tie_for_first }
-import ./rules/timetable { Tick, call_at, show_ticks }
+import ./rules/timetable { Tick, call_at, call_ticks, seconds, show_ticks }
 import ./session
 import ./sharing
 
@@ -68,23 +68,48 @@ view Standings() {
 }
 
 pub view Retrace() {
-  live call = call_at(session.traced)
+  live call = session.replayed_call else call_at(session.traced)
   live ballot = session.game.show.contest.ballots[@call]
   live caught = session.game.journey.catches.count(spot => spot.tick <= session.traced)
+  live offset = session.replay?.offset
+  live progress = match @offset {
+    some(ticks) => "{seconds(ticks).to_fixed(1)} s"
+    none => "{@caught.with_noun("bouquet", "bouquets")} so far"
+  }
 
-  <div class="retrace">
+  <div class="retrace" class.replaying={@offset is not none}>
     <label for="retrace">"Retrace your journey"</label>
-    <p>
-      "Call {@call + 1}, {@ballot.voter.title}'s {@ballot.round.title}: {@caught.with_noun("bouquet", "bouquets")} so far"
-    </p>
-    <input
-      id="retrace"
-      type="range"
-      min="0"
-      max={show_ticks}
-      step="24"
-      value={session.traced}
-      on.input={session.trace_to(value)}
-    />
+    <p>"Call {@call + 1}, {@ballot.voter.title}'s {@ballot.round.title}: {@progress}"</p>
+    <div class="track">
+      if @offset is some(ticks) {
+        <input
+          id="retrace"
+          type="range"
+          min="0"
+          max={call_ticks}
+          step="12"
+          aria-valuetext={@progress}
+          value={Int(ticks)}
+          on.input={session.stop_replay_at(value)}
+        />
+        <button class="small" on.click={show_whole()}>"Whole show"</button>
+      } else {
+        <input
+          id="retrace"
+          type="range"
+          min="0"
+          max={show_ticks}
+          step="24"
+          value={session.traced}
+          on.input={session.trace_to(value)}
+        />
+      }
+    </div>
   </div>
+}
+
+// The button goes away, so the slider takes its focus.
+fn show_whole() {
+  session.trace_to(show_ticks)
+  Window.focus("retrace")
 }

@@ -54,7 +54,8 @@ test "a tie for first has one winner and one crown, and a sentence says why" {
   tab = start_show(frame_rate: 4, contest: contest)
   wait(193s)
   expect tab.texts(css(".winner")) == [words]
-  (entrants, totals) = (tab.texts(css(".entrant")), tab.texts(css(".standings tbody td:last-child")))
+  (entrants, totals) =
+    (tab.texts(css(".entrant")), tab.texts(css(".standings tbody td:last-child")))
   expect List.filled_by(8, i => "{entrants[i]} {totals[i]}").join(", ").starts_with(top_rows)
   tab.type("Retrace your journey", "0")
   wait(250ms)
@@ -231,7 +232,8 @@ test "the same keys give the same standings, catches and journey on a small, cal
   tab.set_reduced_motion(true)
   zigzag(tab)
   wait(1s)
-  expect tab.texts(css(".standings tbody td:last-child")) == game.show.board.rows.map(row => "{row.total}")
+  expect tab.texts(css(".standings tbody td:last-child"))
+    == game.show.board.rows.map(row => "{row.total}")
   expect tab.has_text(css(".verdict"), "You caught {game.score()} of")
   expect tab.texts(css(".figures dd")) == [
     "{game.journey.rides.size}",

@@ -8,9 +8,10 @@ import ./rules/contest { Seed, max_seed }
 import ./rules/game { Cue, Game }
 import ./rules/mascot { Controls }
 import ./rules/records { Records }
+import ./rules/replay { Replay, Tape, last_offset }
 import ./rules/run { Run }
 import ./rules/runs { Runs }
-import ./rules/timetable { Tick, call_ticks, show_ticks, tick_seconds }
+import ./rules/timetable { Call, Tick, call_ticks, show_ticks, tick_seconds }
 
 const unrolling_ms = 8000.0
 
@@ -42,6 +43,12 @@ pub var earlier_best: Int? = none
 // The closing chart draws the journey as far as this tick.
 pub var traced: Tick = 0
 
+// After the show, a replay of one call may take the closing chart's place.
+var tape = Tape()
+pub var replay: Replay? = none
+pub live replayed_call = @replay?.game.show.call()
+var is_replay_running = false
+
 // This is the time that has passed but doesn't yet make a whole tick.
 var spare_seconds = 0.0
 
@@ -66,6 +73,7 @@ pub fn choose_new_contest() {
 pub fn rehearse() {
   @game = rehearsal(@seed)
   @rival = none
+  @replay = none
   @phase = :rehearsing
 }
 
@@ -73,6 +81,8 @@ pub fn start() {
   controls.release_all()
   read_saved()
   @game = Game(@seed)
+  @tape = Tape()
+  @replay = none
   @rival = @runs.value.rival(@seed, @records.value)
   @phase = :playing
 }
@@ -112,11 +122,14 @@ fn read_saved() {
 // Lets this much time pass, and returns what happened in it.
 pub fn play(seconds: F64) -> List<Cue> {
   var cues = List<Cue>()
+  if @phase == :finished { run_replay(seconds) }
   if @phase is :paused | :finished { return cues }
   @spare_seconds += seconds
   while @spare_seconds >= tick_seconds {
     @spare_seconds -= tick_seconds
-    cues.append(@game.advance(next_controls()))
+    pressed = next_controls()
+    if @phase == :playing { @tape.record(@game, pressed) }
+    cues.append(@game.advance(pressed))
   }
 
   if @game.show.is_over() { close_show() }
@@ -171,5 +184,30 @@ pub fn wants_calm() -> Bool { Window.matches_media("(prefers-reduced-motion: red
 
 pub fn trace_to(tick: Tick) {
   unroll_journey.stop()
+  @replay = none
   @traced = tick
+}
+
+pub fn replay_call(call: Call) {
+  unroll_journey.stop()
+  @replay = Replay(@tape, call)
+  @is_replay_running = not wants_calm()
+}
+
+// The end of the twelve seconds is shown as the call's last tick, and not as the next one's first.
+pub fn stop_replay_at(offset: Int) {
+  @is_replay_running = false
+  if edit @replay is some(shown) { shown.seek(min(offset, last_offset)) }
+}
+
+// It gives no cues, so it's silent.
+fn run_replay(seconds: F64) {
+  if not @is_replay_running { return }
+  if edit @replay is some(shown) {
+    @spare_seconds += seconds
+    while @spare_seconds >= tick_seconds {
+      @spare_seconds -= tick_seconds
+      if shown.offset < last_offset { shown.seek(shown.offset + 1) }
+    }
+  }
 }

@@ -4,6 +4,7 @@ import widgets/toasts
 import ./rules/contest { Seed }
 import ./rules/timetable { show_ticks }
 import ./session
+import ./stage
 
 pub action copy_link(seed: Seed) {
   skip if running
@@ -19,11 +20,11 @@ pub action copy_link(seed: Seed) {
 pub action save_picture(seed: Seed) {
   skip if running
 
-  // The picture has the whole journey. After two frames, the stage is sure to have painted it.
+  // The picture has the whole journey. It's painted at once, before a replay can take its place.
+  canvas = document.element("canvas")
   session.trace_to(show_ticks)
-  for _ in 0..2 { _ = await Window.next_frame() }
-
-  if await document.element("canvas").blob("image/png") is some(picture) {
+  stage.repaint(canvas)
+  if await canvas.blob("image/png") is some(picture) {
     Files.download(File([picture], "contest-{seed}.png", type: "image/png"))
   } else {
     toasts.show("This browser wouldn't make the picture.", kind: :error)

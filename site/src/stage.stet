@@ -4,9 +4,11 @@ import ./controls
 import ./paint/brush { Pen }
 import ./paint/chart { Chart }
 import ./paint/closing { closing_ceiling, paint_closing }
-import ./paint/scene { live_ceiling, paint_live, with_room_for_play }
+import ./paint/scene { live_ceiling, paint_live, with_room_for_play, with_room_for_replay }
 import ./paint/sparkles { Sparkles }
+import ./rules/game { Game }
 import ./rules/mascot { Mascot }
+import ./rules/run { Run }
 import ./rules/timetable { show_ticks }
 import ./session
 import ./sound
@@ -21,15 +23,16 @@ const zoom_rate = 3.0
 var ceiling = live_ceiling(session.game)
 var sparkles = Sparkles()
 
-live standings = session.game.show.board.rows.map(row => "{row.country.title} {row.total}")
-
-live ghost_sentence = if session.phase != :finished and session.ghost is some(run) {
-  "The ghost is {whereabouts(run.ghost_in(session.game.show))}. "
-} else {
-  ""
+live description = match session.replay {
+  some(replay) => describe(replay.game, session.ghost)
+  none => describe(session.game, if session.phase == :finished { none } else { session.ghost })
 }
 
-live description = "A bar chart: {@standings.join(", ")}. {@ghost_sentence}Douze is {whereabouts(session.game.mascot)}."
+fn describe(game: Game, ghost: read Run?) -> Text {
+  standings = game.show.board.rows.map(row => "{row.country.title} {row.total}")
+  rival = ghost.map(run => "The ghost is {whereabouts(run.ghost_in(game.show))}. ") else ""
+  "A bar chart: {standings.join(", ")}. {rival}Douze is {whereabouts(game.mascot)}."
+}
 
 fn whereabouts(mascot: Mascot) -> Text {
   match mascot.motion {
@@ -63,7 +66,6 @@ fn place_of(event: PointerEvent) -> F64 {
 }
 
 fn animate(canvas: HTMLCanvasElement) {
-  pen = canvas.get_context("2d") else return
   var last_frame = await Window.next_frame()
   loop {
     now = await Window.next_frame()
@@ -71,8 +73,13 @@ fn animate(canvas: HTMLCanvasElement) {
     last_frame = now
     play(seconds)
     zoom(seconds)
-    paint(pen, keep_in_view(fit(canvas, pen)))
+    repaint(canvas)
   }
+}
+
+pub fn repaint(canvas: HTMLCanvasElement) {
+  pen = canvas.get_context("2d") else return
+  paint(pen, keep_in_view(fit(canvas, pen)))
 }
 
 fn play(seconds: F64) {
@@ -119,7 +126,11 @@ fn keep_in_view(chart: Chart) -> Chart {
 }
 
 fn paint(pen: Pen, chart: Chart) {
-  if session.phase == :finished {
+  if session.replay is some(replay) {
+    seconds = if session.wants_calm() { 0.0 } else { timetable.seconds(replay.game.show.tick) }
+    roomy = with_room_for_replay(chart, replay.ending)
+    paint_live(pen, roomy, replay.game, session.ghost, seconds, has_trails: true)
+  } else if session.phase == :finished {
     paint_closing(pen, chart, session.game, session.traced)
   } else if session.wants_calm() {
     paint_live(pen, chart, session.game, session.ghost, 0.0)

@@ -86,7 +86,7 @@ spec fn is_stroked(from: Spot, to: Spot) -> Bool {
   }
 }
 
-fn stroke_path(pen: Pen, chart: Chart, path: [Spot], color: Str, width: F64) {
+pub fn stroke_path(pen: Pen, chart: Chart, path: [Spot], color: Str, width: F64) {
   pen.stroke_style = color
   pen.line_width = width
   pen.line_join = :round

@@ -10,6 +10,7 @@ import ./columns { paint_columns }
 import ./ghost { paint_ghost }
 import ./sprites { paint_hanging_bouquets, paint_mascot }
 import ./totals { behind_next_total, behind_totals, paint_sign }
+import ./trails { paint_trails, trail_of }
 import ./votes { paint_next_award }
 
 // The axis stretches to keep the highest bouquet in view, and the top of the mascot's flight.
@@ -25,7 +26,21 @@ pub fn with_room_for_play(chart: Chart, game: Game) -> Chart {
     .with_room_at(game.mascot.y)
 }
 
-pub fn paint_live(pen: Pen, chart: Chart, game: Game, ghost: read Run?, seconds: F64) {
+// A replay's axis keeps still, so it has room for all that has happened by the call's `ending`.
+pub fn with_room_for_replay(chart: Chart, ending: Game) -> Chart {
+  peak = trail_of(ending).map(spot => spot.y).max() else 0.0
+  with_room_for_play(Chart { ..chart, ceiling: max(live_ceiling(ending), peak + 16.0) }, ending)
+    .with_room_at(peak)
+}
+
+pub fn paint_live(
+  pen: Pen,
+  chart: Chart,
+  game: Game,
+  ghost: read Run?,
+  seconds: F64,
+  has_trails: Bool = false,
+) {
   // The sign is only ever given its bar's own total, and that bar is where the rules have it.
   claim before paint_sign(_, _, bar, total) {
     identical(bar, bar_of(game.show, bar.country)) and total == game.show.board.total(bar.country)
@@ -36,11 +51,12 @@ pub fn paint_live(pen: Pen, chart: Chart, game: Game, ghost: read Run?, seconds:
   paint_grid(pen, chart)
   paint_floor(pen, chart)
   paint_columns(pen, chart, game.show, footing: footing?.country)
-  if ghost is some(run) {
+  if has_trails or ghost is not none {
     // Pale digits need the dark around them. Those of her own bar are on a sign, which comes later.
     others = all_bars(game.show).filter(bar => bar.country != footing?.country)
     behind_totals(pen, chart, game.show, others, 2.0 * chart.sprite_scale(), () => {
-      paint_ghost(pen, chart, run.ghost_in(game.show), seconds)
+      if has_trails { paint_trails(pen, chart, game, ghost) }
+      if ghost is some(run) { paint_ghost(pen, chart, run.ghost_in(game.show), seconds) }
     })
   }
 

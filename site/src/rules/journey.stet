@@ -20,6 +20,9 @@ pub fn Journey.twelves_ridden(self) -> Int { @rides.count(ride => ride.award.poi
 // This is the greatest height that the mascot reached, in points.
 pub fn Journey.peak(self) -> F64 { @path.map(spot => spot.y).max() else 0.0 }
 
+// These are the footprints from a tick on.
+pub fn Journey.path_since(self, tick: Int) -> [Spot] { @path[tick.ceil_div(footprint_ticks)..] }
+
 // This is the part of the journey that had been made by a tick.
 pub fn Journey.until(self, tick: Tick) -> Journey {
   claim if tick == show_ticks { identical(result, self) }
