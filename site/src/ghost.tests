@@ -94,7 +94,12 @@ test "the same play keeps level with its ghost on every frame" {
   set_time_limit(10m)
   tab = open_with_rival()
   tab.click("Start the show")
-  always(() => pace(tab) == "level", () => wait(191750ms))
+  always(() => pace(tab) == "level", () => wait(1500ms))
+
+  // It's behind her, so her head is as yellow as ever.
+  expect ghost_whereabouts(tab) == "standing on Glitzerland"
+  expect hex(color_on_chart(tab, 3.5, 4.2, 76.0)) == "#ffe14a"
+  always(() => pace(tab) == "level", () => wait(190250ms))
   wait(1s)
   expect tab.is_visible("You caught 3 of 96 bouquets.")
 }

@@ -29,8 +29,25 @@ pub type Replay {
   pub readonly game: Game,
   pub readonly ending: Game,
 }
+  // However it has been wound, it has the game that the recorded controls lead to.
+  claim @offset <= @reel.moves.size
+  claim identical(some(@game), played(@reel.opening, @reel.moves[..@offset]))
+
+spec fn played(opening: Game, moves: [Controls]) -> Game? {
+  controls = moves.last() else return opening
+  advanced(try played(opening, moves[..moves.size - 1]), controls)
+}
+
+// To a proof, this is none if the tick never ends.
+fn advanced(game: Game, controls: Controls) -> Game? {
+  var next = game
+  _ = next.advance(controls)
+  next
+}
 
 pub fn Replay.new(tape: Tape, call: Call) -> Replay {
+  claim result.offset == 0 and identical(result.reel, tape.reels[call])
+
   reel = tape.reels[call]
   var ending = reel.opening
   for controls in reel.moves[..last_offset] { _ = ending.advance(controls) }
@@ -39,8 +56,13 @@ pub fn Replay.new(tape: Tape, call: Call) -> Replay {
 }
 
 pub fn Replay.seek(edit self, offset: Offset) {
+  claim @offset == offset and identical(@reel, old @reel)
+
   if offset < @offset { (@offset, @game) = (0, @reel.opening) }
   while @offset < offset {
+    invariant @offset <= offset and identical(@reel, old @reel) and @offset <= @reel.moves.size
+    invariant identical(some(@game), played(@reel.opening, @reel.moves[..@offset]))
+
     _ = @game.advance(@reel.moves[@offset])
     @offset += 1
   }

@@ -31,6 +31,14 @@ pub fn Run.new(game: Game) -> Run {
   claim result.seed == game.show.contest.seed
   claim result.catches == game.journey.catches.map(spot => spot.tick)
 
+  // It's within a hundredth of a place and a tenth of a point of each footprint on the chart.
+  claim every footprint in game.journey.path {
+    spot = result.spot_at(footprint.tick)
+    if 0.0 <= footprint.x <= 8.0 and 0.0 <= footprint.y <= 1000.0 {
+      (spot.x - footprint.x).abs() <= 0.01 and (spot.y - footprint.y).abs() <= 0.1
+    }
+  }
+
   Run {
     seed: game.show.contest.seed,
     catches: game.journey.catches.map(spot => spot.tick),

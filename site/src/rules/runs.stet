@@ -28,7 +28,32 @@ pub fn Runs.rival(self, seed: Seed, records: Records) -> Run? {
 }
 
 // Takes a show that has just finished. The records are the `earlier` ones, without its score.
-pub fn Runs.enter(edit self, take run: Run, earlier: Records) {
+pub fn Runs.enter(edit self, run: Run, earlier: Records) {
+  spec score = run.catches.size
+  spec best = max(score, earlier.best(run.seed) else score)
+
+  // Each run that's left has the catches of its contest's best, and none is made up.
+  claim every other in @kept {
+    other.catches.size == if other.seed == run.seed { some(best) } else { earlier.best(other.seed) }
+  }
+
+  claim every other in @kept { other == run or (old @kept).has(other) }
+
+  // A show that's no better than the rival never takes its place. Any other with the best is kept.
+  claim match old @rival(run.seed, earlier) {
+    some(holder) => @kept.last() == if score > holder.catches.size { run } else { holder }
+    none => if score == best { @kept.last() == run }
+  }
+
+  // Of the other contests' runs, only the one that has waited longest can go, and only to make
+  // room.
+  spec others = (old @kept).filter(other => other.seed != run.seed and is_current(other, earlier))
+  claim if others.size == max_runs and score == best {
+    @kept[..max_runs - 1] == others[1..]
+  } else {
+    @kept[..others.size] == others
+  }
+
   rival = @rival(run.seed, earlier)
   is_kept = match earlier.best(run.seed) {
     some(best) => run.score() > best or (run.score() == best and rival is none)
@@ -36,7 +61,7 @@ pub fn Runs.enter(edit self, take run: Run, earlier: Records) {
   }
 
   @kept.retain(other => other.seed != run.seed and is_current(other, earlier))
-  newest = (if is_kept { some(run) } else { rival }) else return
+  newest = (if is_kept { some(copy run) } else { rival }) else return
   if @kept.size == max_runs { @kept.remove(0) }
   @kept.push(newest)
 }
