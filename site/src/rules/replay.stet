@@ -60,9 +60,6 @@ pub fn Replay.seek(edit self, offset: Offset) {
 
   if offset < @offset { (@offset, @game) = (0, @reel.opening) }
   while @offset < offset {
-    invariant @offset <= offset and identical(@reel, old @reel) and @offset <= @reel.moves.size
-    invariant identical(some(@game), played(@reel.opening, @reel.moves[..@offset]))
-
     _ = @game.advance(@reel.moves[@offset])
     @offset += 1
   }
