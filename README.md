@@ -1,6 +1,6 @@
 # Riding the Scoreboard
 
-A platform game that's played on a song contest's live bar chart. Eight invented countries call in their votes, the bars leap and trade places, and you run Douze, the contest's canary, along their tops. Stand on a bar as its points land, and it throws you toward the bouquets that hang far above the leader. The closing chart traces your whole journey over the final standings.
+A platform game that's played on a song contest's live bar chart. Eight invented countries call in their votes, the bars leap and trade places, and you run Douze, the contest's canary, along their tops. Stand on a bar as its points land, and it throws you toward the bouquets that hang far above the leader. The closing chart traces your whole journey over the final standings. Then you can watch any call again, and race the ghost of your best show.
 
     stet run --watch    # serves it at http://127.0.0.1:8080
     stet test           # runs the tests, which need Chromium
@@ -32,7 +32,7 @@ It's written in Stet, and needs Node 22.15 or later. Stet's pages are experiment
 ## Racing your best
 
 - **The kept run.** A finished show is kept as its contest's run if it's the first, or beats the best, or equals a best that has no run. Rehearsals and unfinished shows keep nothing. Ten contests have runs at most. An eleventh drops the run of the one that was last finished longest ago, whatever that show scored, and its best stays.
-- A run counts only while its catches equal the best. So if a better show's run can't be saved, there's no ghost until that best is equaled. If the runs can't be read, the game and the bests carry on without them, and nothing is said.
+- A run counts only while its catches equal the best. So if a better show's run can't be saved, there's no ghost until that best is equaled. The runs are saved together, apart from the bests. If they can't be read, the game and the bests carry on without any of them, and nothing is said.
 - **The ghost** is a pale Douze who retraces the kept run in the show's time. It's silent, takes no bouquet, and goes behind Douze and every total. The axis never stretches for it, and while any of it is above the stage, an arrow at the top edge marks its place. The rival is fixed when a show starts, and Start over starts a new show. A rehearsal has none.
 - **The pace,** by the score, is your catches so far less the ghost's by the same moment. The Ghost switch hides both. It's on the opening screen and in the pause dialog when there's a run to race, starts on, and is remembered.
 - **Call by call** comes after the standings. Each row has the caller, who got its twelve, whether that threw Douze, and her catches. If the show began with a kept run, the Ghost column has that run's, even with the switch off, and each call that differs says "better" or "worse".
@@ -54,6 +54,10 @@ These are proved, for every seed and whatever the player does. Each says where i
 - **The mascot and the bouquets stay in view.** On a canvas that's at least 160 pixels tall, the axis can always be stretched to leave 50 of her own pixels above her feet, or 18 above a bouquet's middle, and `Chart.with_room_at` does so, for heights up to 10,000 points. No bouquet is hung higher than the one that room is made for. That the page asks for both on each frame, and that they fit in that room, are only tested.
 - **The total of her bar is clear of her.** For any bar that fits a canvas that's at least 160 pixels tall, the height that's chosen for it is on the stage, and is either below her feet or at least 43 of her own pixels above them. Its sign is written there, in line with the bar. That the sign goes to the bar that she's on, that she fits in those pixels, and that nothing else covers it are only tested.
 - **The clues give nothing away.** A tag's points, a heart or a note shows only an award that has landed, and a note's leaning and a neighbor's tag are true. That the points, hearts and notes appear when they should is only tested.
+- **A rival is a whole show, with its contest's best.** Whatever any tab has saved, a run is chosen as the rival only if it's of that contest and its catches equal the best, and one is chosen if there's one like that. A run has all of a show's footprints. One that's made from a finished game has that game's contest and catches, and is within a hundredth of a place and a tenth of a point of each footprint that's on the stage and no higher than 1,000 points. That the page saves only finished shows, and paints the ghost where its run says, are only tested. A run that has been forged in the browser's storage would be raced.
+- **The right runs are kept.** There are ten at most. Entering a show leaves only runs whose catches equal their bests. It's kept if it beats the rival, or has the best and there's no rival, and otherwise the rival stays. Either goes last in line, and another contest's run makes way only if it's first in a line of ten. That the page enters the best and the run together, in one tab or two, is only tested.
+- **The account's sixteen calls add up to each score,** and have the rival's figures just when there was one. That each figure is in the right row, who got each twelve, whether it threw her, and the table's markup are only tested.
+- **A replay holds what its controls led to.** However it's wound, it has the game that comes of playing the recorded controls from the call's opening, by the same code as the show. That the right controls and opening are recorded, and what's painted, are only tested.
 - The number that's chosen for a day's rehearsal isn't that of any contest of the day within a century. That the page rehearses that number, and not today's or tomorrow's, is only tested.
 - No more bouquets are caught than have been lowered.
 - Entering a score in the records never lowers a best, or changes another contest's.
@@ -67,18 +71,21 @@ These are only tested.
 - The greetings and the map are true, and the table's Jury and Public columns add up to its totals.
 - It pays to learn who favors their neighbors. Over four contests, a simulated player who knows catches at least a quarter more than one who doesn't.
 - The total of her bar keeps still as she runs and hops, and she hides no neighbor's while she stands. One test looks at about a hundred moments of a show, in six windows.
+- The ghost changes nothing. The rules of a tick are never given it, and a show beside a ghost that catches 77 saves the same run as one without. It keeps the show's time, stays behind Douze and the totals, and gets its arrow. The pace is level on every frame of the same play.
+- Runs through a reload, eleven contests, two tabs, a best from before there were runs, unreadable runs and full storage.
+- A replay's bars, bouquets and lines, its speed, its slider, and that Save picture then gives the same bytes as from the closing chart. It makes no cues for the sound to play, but no test listens.
 - Three recorded games still give the same votes, catches and journey, and the same keys give the same figures on a small screen.
 - What the page shows. Tests in Chromium play whole shows of contest 7, and read the bars, the clues, the bouquets and the mascot from the canvas's pixels. One looks for each step of a winding journey on the closing chart, and another reads every total that's written on the canvas, frame by frame. A third plays contest 21, and compares its closing chart with and without the journey at each footprint.
-- Nothing in the header or the caption is cut off, in a range of windows from 320 by 320 up, and what's beneath a bar keeps to its own place.
+- Nothing in the header, the caption or the account is cut off, in a range of windows from 320 by 320 up, and what's beneath a bar keeps to its own place.
 - With less motion preferred, nothing on the stage moves by itself before or after the show.
 - One press of Hop is one hop, by finger, mouse, Enter, Space or a bare click, each after any other. No real assistive tool has been tried.
 - The keys, the pointer, touch, pausing, saving and sharing, and that a rehearsal sets no record.
 
-None of these rules rests on a check at run time. An index or a sum that the compiler hasn't proved safe is checked as it runs, so it isn't proved that the page never panics. The tests read the canvas's text on its way to the browser, so how legible it is was checked only by eye. The sound runs in the tests, but nobody has listened to it.
+A saved run's length, and how many there are, are checked each time that they're read. No other rule rests on a check at run time. An index or a sum that the compiler hasn't proved safe is checked as it runs, so it isn't proved that the page never panics. The tests read the canvas's text on its way to the browser, so how legible it is was checked only by eye. The sound runs in the tests, but nobody has listened to it.
 
 ## The code
 
-- site/src/rules has the rules, with no vars or views. `contest` casts every ballot from the seed, `show` announces them to the `scoreboard`, and `game` adds the `mascot`. Positions are in the chart's own places and points, so the game is the same on any screen.
+- site/src/rules has the rules, with no vars or views. `contest` casts every ballot from the seed, `show` announces them to the `scoreboard`, and `game` adds the `mascot`. `run` and `runs` are what's saved for the ghost, `account` has the calls' figures, and `replay` plays a call again from its controls. Positions are in the chart's own places and points, so the game is the same on any screen.
 - site/src/paint draws on the canvas. Its text goes through the port `Lettering`, so that tests can read it.
 - The rest of site/src is the page. `session` has its state, and `stage` has its frame loop.
 
