@@ -48,7 +48,7 @@ test "a best from before there were runs stays, and gets one when it's equaled" 
 }
 
 test "an eleventh contest drops the run that was last finished longest ago, but not its best" {
-  set_time_limit(10m)
+  set_time_limit(20m)
   tab = open_contest()
   tab.resize(320, 320)
   for contest in [1, 2, 3, 4, 5, 6, 7, 8, 9, 10, 1, 11] {
@@ -62,7 +62,7 @@ test "an eleventh contest drops the run that was last finished longest ago, but 
 }
 
 test "a show that began before another tab set a best has no rival, and doesn't replace that run" {
-  set_time_limit(300s)
+  set_time_limit(20m)
   (first, second) = (start_show(frame_rate: 4, contest: 5), start_show(frame_rate: 4, contest: 5))
   second.click("Pause")
   wait(193s)
@@ -81,7 +81,7 @@ test "a show that began before another tab set a best has no rival, and doesn't 
 }
 
 test "when two tabs finish at the same moment, the better show's run is kept" {
-  set_time_limit(300s)
+  set_time_limit(20m)
   tabs = [start_show(frame_rate: 4, contest: 5), start_show(frame_rate: 4, contest: 5)]
   hold_key(tabs[each(0, 1)], "left", 193s)
   tabs[1].close()

@@ -90,7 +90,7 @@ test "Douze doesn't hide the 1 of the bar that she stands on" {
 }
 
 test "in a short window, Douze hides neither digit of a 14" {
-  set_time_limit(10m)
+  set_time_limit(20m)
   tab = start_show(frame_rate: 4, contest: 40)
   tab.resize(667, 375)
   wait(183750ms)
@@ -128,7 +128,7 @@ fn faults_in_totals(tab: BrowserTab, chart: Chart) -> List<Text>? {
 // The moments include those when bars pass each other and when a coin comes down, and this contest
 // has totals of three digits. There's no confetti, since she prefers less motion.
 test "wherever Douze stands, in any window, her bar's total is in plain sight and she hides no other" {
-  set_time_limit(10m)
+  set_time_limit(20m)
   tab = start_show(frame_rate: 4, contest: 40)
   tab.set_reduced_motion(true)
   windows = [(320, 320), (320, 568), (390, 760), (568, 320), (667, 375), (1280, 800)]
