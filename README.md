@@ -39,6 +39,15 @@ It's written in Stet, and needs Node 22.15 or later. Stet's pages are experiment
 - **Choosing a row replays its call** once, with no sound or confetti. Douze draws her line for that call, and the ghost, if it's on, a dashed one. The axis keeps still, with room for the whole call. The slider spans the twelve seconds, and moving it stops the replay there. With less motion preferred, the replay waits at its start.
 - Whole show returns to the closing chart, which has your journey alone. So does Save picture, which always saves that chart, whole. A replay changes no result or record.
 
+## Call by call, in a pause
+
+- The pause dialog has that table too, with a row for each call so far, including the one that's on the air. A call that has ended has the figures that it will have after the show.
+- The table gives nothing away. Until a call's twelve lands, its row says "to come", and names no country.
+- The last line has the totals of the rows shown, so its "1 of 2" counts the call that's on the air, even before its twelve. The catches add up to the score, and that less the ghost's is the pace.
+- The Ghost column has the ghost's catches by the moment of the pause, and "better" and "worse" compare those. Here the column and the marks are there only while the pace is, so they follow the Ghost switch.
+- These rows can't be chosen. Replays are only for after the show, and a pause changes no vote, catch, journey or record.
+- The dialog opens with the focus on Resume. In every window from 320 by 320 up, its buttons and switch stay in view, and the table scrolls beneath them, from its first row. Tab reaches it, and the arrow keys scroll it. P and Esc resume from anywhere in the dialog.
+
 ## The rules that it keeps
 
 These are proved, for every seed and whatever the player does. Each says where its proof stops.
