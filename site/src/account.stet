@@ -56,13 +56,15 @@ view Cell(entry: Entry, field: Str) {
     >
       <b>"{entry.call + 1} "</b>"{entry.voter.title}'s "<small>{entry.round.title}</small>
     </button>
-    "twelve" => {
-      "{entry.twelve_to.title} "
+    "twelve" => if entry.twelve_to is some(country) {
+      "{country.title} "
       if entry.was_thrown {
         <small class="thrown">"threw her"</small>
       } else {
         <small>"no throw"</small>
       }
+    } else {
+      <small>"to come"</small>
     }
     "caught" => {
       "{entry.caught} "
