@@ -110,7 +110,15 @@ h1 {
 .ghost-switch { flex: none; margin: 0; white-space: nowrap }
 
 dialog { max-width: 24rem; border-color: var(--edge); background: var(--panel) }
-dialog .row { margin-top: 1rem }
+dialog[open] { display: flex; flex-direction: column }
+dialog .row { margin-block: 1rem }
+
+/* In a small window, the pause dialog gives up its margins to its table. */
+@media (width < 24rem) or (height < 30rem) {
+  dialog { width: calc(100% - 0.5rem); max-height: calc(100% - 0.5rem); padding: 0.75rem }
+  dialog .row { margin-block: 0.5rem }
+  dialog button { padding-inline: 0.6rem }
+}
 
 /* In a small window the panel goes underneath, and it shows above the fold except during play. */
 @media (width < 68rem) {

@@ -28,3 +28,13 @@ small { display: block; font-size: 0.7rem; color: var(--haze) }
 
 .calling { display: block; padding-inline-start: 1.5rem }
 .calling b { float: left; width: 1.2rem; margin-inline-start: -1.5rem; text-align: end }
+
+/* In the pause dialog, the table takes what room the buttons leave, and scrolls under its header. */
+.so-far { display: flex; flex: 0 1 auto; flex-direction: column; min-height: 0; margin: 0 }
+.so-far h3 { margin: 0; font-size: 0.9rem; font-weight: 700 }
+.so-far .calls { overscroll-behavior: contain; scrollbar-width: thin; outline-offset: -2px }
+.so-far .calls :global(thead th) { background: var(--panel) }
+
+@media (height < 30rem) {
+  .so-far h3 { position: absolute; clip-path: inset(50%) }
+}

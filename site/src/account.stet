@@ -1,4 +1,4 @@
-// The table of how each call went.
+// The table of how each call went, which is shown after the show and in a pause.
 import fields
 import extra/data_table
 import ./rules/account { Entry, account }
@@ -10,8 +10,23 @@ data Line { index: Size }
 Line is fields.Fields
 
 pub view Account() {
-  live entries = account(session.game, session.rival)
-  live lines = List.filled_by(@entries.size + 1, index => Line { index })
+  <section class="account">
+    <h2>"Call by call"</h2>
+    <p class="muted">"Choose a call to watch it again."</p>
+    <Calls entries={account(session.game, session.rival)} can_choose/>
+  </section>
+}
+
+// Here the rival's figures come and go with the pace.
+pub view AccountSoFar() {
+  <section class="account so-far">
+    <h3>"Call by call"</h3>
+    <Calls entries={account(session.game, session.ghost)} can_choose={false}/>
+  </section>
+}
+
+view Calls(entries: [Entry], can_choose: Bool) {
+  live lines = List.filled_by(entries.size + 1, index => Line { index })
   live columns = [
     data_table.column("call", "Call", sortable: false, has_data: false),
     data_table.column("twelve", "Its twelve", sortable: false, has_data: false),
@@ -20,25 +35,21 @@ pub view Account() {
       "ghost",
       "Ghost",
       sortable: false,
-      hidden: session.rival is none,
+      hidden: entries.all(entry => entry.rival_caught is none),
       numeric: true,
       has_data: false,
     ),
   ]
   live table = data_table.table(@lines, line => "{line.index}", @columns)
 
-  <section class="account">
-    <h2>"Call by call"</h2>
-    <p class="muted">"Choose a call to watch it again."</p>
-    <data_table.Table table={@table} label="Call by call" cards={false} class="calls">
-      view cell(line, field) {
-        match @entries.get(line.index) {
-          some(entry) => <Cell entry={entry} field={field}/>
-          none => <Total entries={@entries} field={field}/>
-        }
+  <data_table.Table table={@table} label="Call by call" cards={false} class="calls">
+    view cell(line, field) {
+      match entries.get(line.index) {
+        some(entry) => <Cell entry={entry} field={field} can_choose={can_choose}/>
+        none => <Total entries={entries} field={field}/>
       }
-    </data_table.Table>
-  </section>
+    }
+  </data_table.Table>
 }
 
 // On a phone, the stage is well above the table. Elsewhere the page has nowhere to scroll.
@@ -47,15 +58,16 @@ fn watch(call: Call) {
   Window.scroll_to("stage")
 }
 
-view Cell(entry: Entry, field: Str) {
+view Cell(entry: Entry, field: Str, can_choose: Bool) {
   match field {
-    "call" => <button
+    "call" if can_choose => <button
       class="calling plain row-link"
       aria-current={if session.replayed_call == entry.call { "true" } else { none }}
       on.click={watch(entry.call)}
     >
-      <b>"{entry.call + 1} "</b>"{entry.voter.title}'s "<small>{entry.round.title}</small>
+      <Caller entry={entry}/>
     </button>
+    "call" => <span class="calling"><Caller entry={entry}/></span>
     "twelve" => if entry.twelve_to is some(country) {
       "{country.title} "
       if entry.was_thrown {
@@ -77,6 +89,10 @@ view Cell(entry: Entry, field: Str) {
   }
 }
 
+view Caller(entry: Entry) {
+  <b>"{entry.call + 1} "</b>"{entry.voter.title}'s "<small>{entry.round.title}</small>
+}
+
 view Total(entries: [Entry], field: Str) {
   match field {
     "call" => <strong class="calling">"Total"</strong>
@@ -84,7 +100,7 @@ view Total(entries: [Entry], field: Str) {
       <strong>"{entries.count(entry => entry.was_thrown)} of {entries.size} "</strong>
       <small>"threw her"</small>
     }
-    "caught" => <strong>"{session.game.score()}"</strong>
-    else => if session.rival is some(run) { <strong>"{run.score()}"</strong> }
+    "caught" => <strong>"{entries.sum(entry => entry.caught)}"</strong>
+    else => <strong>"{entries.filter_map(entry => entry.rival_caught).sum()}"</strong>
   }
 }

@@ -2,6 +2,7 @@
 import icons { Icon }
 import widgets/dialog
 import widgets/toasts
+import ./account { AccountSoFar }
 import ./call { Call }
 import ./controls
 import ./ghost_switch { GhostSwitch }
@@ -101,5 +102,6 @@ view PauseDialog() {
       <button on.click={session.rehearse()}>"Leave"</button>
       if session.rival is not none { <GhostSwitch/> }
     </div>
+    <AccountSoFar/>
   </dialog.Dialog>
 }

@@ -1,5 +1,5 @@
 import test_tabs { BoundingBox, BrowserTab, css, open_blank_tab, open_tab, role, wait }
-import ./helpers { calls_with, keep_game, pace, played, standings, start_show }
+import ./helpers { calls_with, is_inside, keep_game, pace, played, standings, start_show }
 import ./rules/autopilot { autopilot }
 
 with test_tabs
@@ -200,14 +200,6 @@ fn sizes_that_cut_off(
       not (is_inside(frame, screen) and pieces.all(piece => is_inside(piece, frame)))
     })
   })
-}
-
-// The header's border puts its buttons half a pixel off center.
-fn is_inside(inner: BoundingBox, outer: BoundingBox) -> Bool {
-  outer.x <= inner.x
-    and outer.y <= inner.y + 0.5
-    and inner.x + inner.width <= outer.x + outer.width
-    and inner.y + inner.height <= outer.y + outer.height
 }
 
 fn open_on_phone() -> BrowserTab {

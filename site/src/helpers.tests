@@ -1,5 +1,5 @@
 import json
-import test_tabs { BrowserTab, TestColor, css, open_tab, wait }
+import test_tabs { BoundingBox, BrowserTab, TestColor, css, open_tab, wait }
 import ./rules/contest { Seed }
 import ./rules/game { Game }
 import ./rules/mascot { Controls }
@@ -115,3 +115,11 @@ pub fn picture(tab: BrowserTab) -> List<TestColor> {
 }
 
 pub fn hex(color: TestColor) -> Text { "#{color.r.hex(2)}{color.g.hex(2)}{color.b.hex(2)}" }
+
+// The header's border puts its buttons half a pixel off center.
+pub fn is_inside(inner: BoundingBox, outer: BoundingBox) -> Bool {
+  outer.x <= inner.x
+    and outer.y <= inner.y + 0.5
+    and inner.x + inner.width <= outer.x + outer.width
+    and inner.y + inner.height <= outer.y + outer.height
+}
