@@ -1,11 +1,13 @@
 // The account of a game, which has an entry for each call so far.
-import ./ballot { Round }
+import ./ballot { Round, scale }
 import ./contest { ballot_count }
 import ./countries { Country }
 import ./game { Game }
+import ./mascot { Controls }
+import ./replay { advanced }
 import ./run { Run }
 import ./show { Show }
-import ./timetable { Call, Tick, call_at }
+import ./timetable { Call, Tick, call_at, landing_tick }
 
 pub data Entry {
   call: Call,
@@ -29,6 +31,27 @@ pub fn account(game: Game, rival: Run?) -> List<Entry> {
 
   claim every entry in result { (entry.rival_caught is none) == (rival is none) }
 
+  // The difference between the two totals is the pace.
+  claim if rival is some(run) {
+    game.score() - result.sum(entry => entry.rival_caught else 0) == run.pace_of(game)
+  }
+
+  // The calls are in order, and each names who got its twelve just when that has landed.
+  claim every call, entry in result {
+    has_landed = landing_tick((call + 1) * scale.size - 1) <= game.show.tick
+    twelve = game.show.contest.ballots[call].top_award()
+    entry.call == call and entry.twelve_to == if has_landed { twelve.to } else { none }
+  }
+
+  // Each catch so far is in its own call's entry.
+  claim every call, entry in result {
+    entry.caught == game.journey.catches.count(spot => call_at(spot.tick) == call)
+      and if rival is some(run) {
+        entry.rival_caught
+          == run.catches.count(tick => tick <= game.show.tick and call_at(tick) == call)
+      }
+  }
+
   own = per_call(game.journey.catches.map(spot => spot.tick), game.show.tick)
   rivals = rival.map(run => per_call(run.catches, game.show.tick))
   List.filled_by(game.show.call() + 1, call => {
@@ -47,13 +70,24 @@ pub fn account(game: Game, rival: Run?) -> List<Entry> {
   })
 }
 
-fn twelve_of(show: Show, call: Call) -> Country? {
-  claim if result is some(country) {
-    any award in show.contest.ballots[call].awards { award.points == 12 and award.to == country }
+// No tick changes the entry of a call that has ended, so it's the same after the show.
+pub proof fn ended_calls_are_final(game: Game, controls: Controls, rival: Run?, call: Call) {
+  require call < game.show.call()
+
+  claim if advanced(game, controls) is some(next) {
+    account(next, rival)[call] == account(game, rival)[call]
   }
 
-  claim if show.is_over() { result is not none }
+  next = advanced(game, controls) else return
+  (was, now) = (account(game, rival)[call], account(next, rival)[call])
+  prove now.voter == was.voter and now.round == was.round
+  prove now.twelve_to == was.twelve_to
+  prove now.was_thrown == was.was_thrown
+  prove now.caught == was.caught
+  prove now.rival_caught == was.rival_caught
+}
 
+fn twelve_of(show: Show, call: Call) -> Country? {
   show.announced(call).first_where(award => award.points == 12)?.to
 }
 

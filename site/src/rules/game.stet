@@ -24,6 +24,8 @@ pub type Game {
   claim every i, spot in @journey.path { spot.tick == 4 * i }
   // No more bouquets are caught than have been lowered.
   claim @journey.catches.size + @bouquets.size <= 6 * (@show.call() + 1)
+  // No catch is dated in the future.
+  claim every spot in @journey.catches { spot.tick <= @show.tick }
 
 pub fn Game.new(seed: Seed) -> Game {
   claim identical(result.show, Show(Contest(seed))) and result.score() == 0
@@ -66,6 +68,14 @@ pub fn Game.advance(edit self, controls: Controls) -> List<Cue> {
     }
   }
 
+  // Earlier catches and rides never change, and a new one is dated by this tick.
+  spec caught_before = old @journey.catches.size
+  spec ridden_before = old @journey.rides.size
+  claim identical(@journey.catches[..caught_before], old @journey.catches[..])
+  claim identical(@journey.rides[..ridden_before], old @journey.rides[..])
+  claim every spot in @journey.catches[caught_before..] { spot.tick == @show.tick }
+  claim every ride in @journey.rides[ridden_before..] { ride.tick == @show.tick }
+
   var cues = List<Cue>()
   if @show.is_over() { return cues }
   (bars_before, call_before) = (all_bars(@show), @show.call())
@@ -75,6 +85,7 @@ pub fn Game.advance(edit self, controls: Controls) -> List<Cue> {
     cues.push(:called)
   }
 
+  prove @journey.catches.size + @bouquets.size <= 6 * (@show.call() + 1)
   was_hopping = @mascot.motion == :hopping
   @mascot.advance(controls, bars_before, all_bars(@show))
   @journey.follow(@show.tick, @mascot)
@@ -91,6 +102,8 @@ fn Game.land(edit self, award: Award) -> List<Cue> {
 }
 
 fn Game.catch_bouquets(edit self) -> List<Cue> {
+  claim @journey.catches.size + @bouquets.size == old (@journey.catches.size + @bouquets.size)
+
   (mascot, rigging) = (@mascot, rigging_height(@show))
   caught = @bouquets
     .filter(bouquet => bouquet.is_reached_by(mascot, rigging))

@@ -39,7 +39,7 @@ spec fn played(opening: Game, moves: [Controls]) -> Game? {
 }
 
 // To a proof, this is none if the tick never ends.
-fn advanced(game: Game, controls: Controls) -> Game? {
+pub fn advanced(game: Game, controls: Controls) -> Game? {
   var next = game
   _ = next.advance(controls)
   next
