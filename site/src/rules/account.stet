@@ -79,12 +79,25 @@ pub proof fn ended_calls_are_final(game: Game, controls: Controls, rival: Run?, 
   }
 
   next = advanced(game, controls) else return
+  tick_only_adds(game, controls, next)
   (was, now) = (account(game, rival)[call], account(next, rival)[call])
   prove now.voter == was.voter and now.round == was.round
   prove now.twelve_to == was.twelve_to
   prove now.was_thrown == was.was_thrown
   prove now.caught == was.caught
   prove now.rival_caught == was.rival_caught
+}
+
+// Earlier catches and rides never change, and a new one is dated by its tick.
+proof fn tick_only_adds(game: Game, controls: Controls, next: Game) {
+  require identical(advanced(game, controls), some(next))
+
+  spec caught_before = game.journey.catches.size
+  spec ridden_before = game.journey.rides.size
+  claim identical(next.journey.catches[..caught_before], game.journey.catches[..])
+  claim identical(next.journey.rides[..ridden_before], game.journey.rides[..])
+  claim every spot in next.journey.catches[caught_before..] { spot.tick == next.show.tick }
+  claim every ride in next.journey.rides[ridden_before..] { ride.tick == next.show.tick }
 }
 
 fn twelve_of(show: Show, call: Call) -> Country? {

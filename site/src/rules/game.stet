@@ -68,14 +68,6 @@ pub fn Game.advance(edit self, controls: Controls) -> List<Cue> {
     }
   }
 
-  // Earlier catches and rides never change, and a new one is dated by this tick.
-  spec caught_before = old @journey.catches.size
-  spec ridden_before = old @journey.rides.size
-  claim identical(@journey.catches[..caught_before], old @journey.catches[..])
-  claim identical(@journey.rides[..ridden_before], old @journey.rides[..])
-  claim every spot in @journey.catches[caught_before..] { spot.tick == @show.tick }
-  claim every ride in @journey.rides[ridden_before..] { ride.tick == @show.tick }
-
   var cues = List<Cue>()
   if @show.is_over() { return cues }
   (bars_before, call_before) = (all_bars(@show), @show.call())
