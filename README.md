@@ -1,6 +1,6 @@
 # Riding the Scoreboard
 
-A platform game that's played on a song contest's live bar chart. Eight invented countries call in their votes, the bars leap and trade places, and you run Douze, the contest's canary, along their tops. Stand on a bar as its points land, and it throws you toward the bouquets that hang far above the leader. The closing chart traces your whole journey over the final standings. Then you can watch any call again, and race the ghost of your best show.
+A platform game that's played on a song contest's live bar chart. Eight invented countries call in their votes, the bars leap and trade places, and you run Douze, the contest's canary, along their tops. Stand on a bar as its points land, and it throws you toward the bouquets that hang far above the leader. The closing chart traces your whole journey over the final standings. Then you can watch any call again, and race the ghost of your best show. A pause shows how each call has gone so far.
 
     stet run --watch    # serves it at http://127.0.0.1:8080
     stet test           # runs the tests, which need Chromium
@@ -65,7 +65,9 @@ These are proved, for every seed and whatever the player does. Each says where i
 - **The clues give nothing away.** A tag's points, a heart or a note shows only an award that has landed, and a note's leaning and a neighbor's tag are true. That the points, hearts and notes appear when they should is only tested.
 - **A rival is a whole show, with its contest's best.** Whatever any tab has saved, a run is chosen as the rival only if it's of that contest and its catches equal the best, and one is chosen if there's one like that. A run has all of a show's footprints. One that's made from a finished game has that game's contest and catches, and is within a hundredth of a place and a tenth of a point of each footprint that's on the stage and no higher than 1,000 points. That the page saves only finished shows, and paints the ghost where its run says, are only tested. A run that has been forged in the browser's storage would be raced.
 - **The right runs are kept.** There are ten at most. Entering a show leaves only runs whose catches equal their bests. It's kept if it beats the rival, or has the best and there's no rival, and otherwise the rival stays. Either goes last in line, and another contest's run makes way only if it's first in a line of ten. That the page enters the best and the run together, in one tab or two, is only tested.
-- **The account's sixteen calls add up to each score,** and have the rival's figures just when there was one. That each figure is in the right row, who got each twelve, whether it threw her, and the table's markup are only tested.
+- **The account adds up, at any moment of a show.** It has an entry for each call so far, in order, and each catch so far is in the call that it was made in. Hers add up to the score, and that less the rival's is the pace. At the end it has sixteen calls, and the rival's whole score. It has the rival's figures just when it's given one. That the page gives it the right rival, each row's caller, whether the twelve threw her, the marks, the last line and the table's markup are only tested.
+- **A call that has ended keeps its figures.** No tick changes its entry, against the same rival, whatever is pressed.
+- **The account gives no twelve away.** An entry names who got its twelve just when that has landed.
 - **A replay holds what its controls led to.** However it's wound, it has the game that comes of playing the recorded controls from the call's opening, by the same code as the show. That the right controls and opening are recorded, and what's painted, are only tested.
 - The number that's chosen for a day's rehearsal isn't that of any contest of the day within a century. That the page rehearses that number, and not today's or tomorrow's, is only tested.
 - No more bouquets are caught than have been lowered.
@@ -82,6 +84,7 @@ These are only tested.
 - The total of her bar keeps still as she runs and hops, and she hides no neighbor's while she stands. One test looks at about a hundred moments of a show, in six windows.
 - The ghost changes nothing. The rules of a tick are never given it, and a show beside a ghost that catches 77 saves the same run as one without. It keeps the show's time, stays behind Douze and the totals, and gets its arrow. The pace is level on every frame of the same play.
 - Runs through a reload, eleven contests, two tabs, a best from before there were runs, unreadable runs and full storage.
+- The pause dialog's table: its rows and totals, the Ghost switch, that a click replays nothing, and that a show with three pauses saves the same run as one with none. Its controls are in view and nothing is cut off at the side in 24 windows, and at 320 by 320 the keyboard reaches every row. The tests' browser draws no scroll bars, so a narrower window stands in for them.
 - A replay's bars, bouquets and lines, its speed, its slider, and that Save picture then gives the same bytes as from the closing chart. It makes no cues for the sound to play, but no test listens.
 - Three recorded games still give the same votes, catches and journey, and the same keys give the same figures on a small screen.
 - What the page shows. Tests in Chromium play whole shows of contest 7, and read the bars, the clues, the bouquets and the mascot from the canvas's pixels. One looks for each step of a winding journey on the closing chart, and another reads every total that's written on the canvas, frame by frame. A third plays contest 21, and compares its closing chart with and without the journey at each footprint.
