@@ -101,6 +101,10 @@ proof fn tick_only_adds(game: Game, controls: Controls, next: Game) {
 }
 
 fn twelve_of(show: Show, call: Call) -> Country? {
+  claim if result is some(country) {
+    any award in show.contest.ballots[call].awards { award.points == 12 and award.to == country }
+  }
+
   show.announced(call).first_where(award => award.points == 12)?.to
 }
 
