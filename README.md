@@ -50,28 +50,36 @@ It's written in Stet, and needs Node 22.15 or later. Stet's pages are experiment
 
 ## The rules that it keeps
 
-These are proved, for every seed and whatever the player does. Each says where its proof stops.
+These are proved, for every contest and whatever the player does. The proofs cover the game's rules, and not the page that runs them. So how it reads the controls, calls on the rules, draws their answers and saves them in the browser is only tested. Any other gap is named with its rule.
 
-- **Each bar equals the whole points awarded to it.** Its total is the sum of its awards, and every award on the ballots lands once, in order. When a bar has finished leaping, it's exactly as tall as its total. The painter is never handed any other total for a bar, the closing chart writes all eight in line with their bars, and the table's rows have the same totals and order. Turning those into pixels and markup is only tested.
+The votes and the bars:
+
+- **Each bar equals the whole points awarded to it.** Every award lands once, in order. A bar that has finished leaping is exactly as tall as its total. The number that's written for a bar is its own total, and the final standings have the bars' totals and order.
 - **No country votes for itself,** or names another twice on one ballot. Every jury votes once, and then every public.
-- **Votes follow the friendships.** A voter serves the side that it favors first, so its twelve goes to a neighbor just when it favors its neighbors. It never passes over a country for one that it likes clearly less, though a small whim can settle a close call. Drawing the friendships from the seed is only tested.
-- **The mascot changes no vote.** Each tick leaves the show just as it would be with no mascot.
-- **Bars sort by total, and tied countries keep their earlier order,** which is their order before the latest award. Nobody is overtaken by a country that didn't get that award. The bars set off from where they stood, and have come to rest in their new order before the next award lands.
-- **A tie for first is explained.** There's a sentence just when the first two totals are equal. Its words, and that the winner really got there first, are only tested.
-- **Changes of rank are moving platforms.** On each tick, a mascot that's standing on a bar or climbing it goes sideways as far as that bar does, plus what she runs, up to the edge of the stage. That she keeps her footing and rises with it is only tested.
-- **The closing chart traces the whole journey.** The journey has her position at every fourth tick, from the first to the last, and no footprint changes later. With the slider at its end, every step from one footprint to the next is handed to the function that strokes the line. The stroke itself, and that the standings don't hide it, are only tested.
-- **The mascot and the bouquets stay in view.** On a canvas that's at least 160 pixels tall, the axis can always be stretched to leave 50 of her own pixels above her feet, or 18 above a bouquet's middle, and `Chart.with_room_at` does so, for heights up to 10,000 points. No bouquet is hung higher than the one that room is made for. That the page asks for both on each frame, and that they fit in that room, are only tested.
-- **The total of her bar is clear of her.** For any bar that fits a canvas that's at least 160 pixels tall, the height that's chosen for it is on the stage, and is either below her feet or at least 43 of her own pixels above them. Its sign is written there, in line with the bar. That the sign goes to the bar that she's on, that she fits in those pixels, and that nothing else covers it are only tested.
-- **The clues give nothing away.** A tag's points, a heart or a note shows only an award that has landed, and a note's leaning and a neighbor's tag are true. That the points, hearts and notes appear when they should is only tested.
-- **A rival is a whole show, with its contest's best.** Whatever any tab has saved, a run is chosen as the rival only if it's of that contest and its catches equal the best, and one is chosen if there's one like that. A run has all of a show's footprints. One that's made from a finished game has that game's contest and catches, and is within a hundredth of a place and a tenth of a point of each footprint that's on the stage and no higher than 1,000 points. That the page saves only finished shows, and paints the ghost where its run says, are only tested. A run that has been forged in the browser's storage would be raced.
-- **The right runs are kept.** There are ten at most. Entering a show leaves only runs whose catches equal their bests. It's kept if it beats the rival, or has the best and there's no rival, and otherwise the rival stays. Either goes last in line, and another contest's run makes way only if it's first in a line of ten. That the page enters the best and the run together, in one tab or two, is only tested.
-- **The account adds up, at any moment of a show.** It has an entry for each call so far, in order, and each catch so far is in the call that it was made in. Hers add up to the score, and that less the rival's is the pace. At the end it has sixteen calls, and the rival's whole score. It has the rival's figures just when it's given one. That the page gives it the right rival, each row's caller, whether the twelve threw her, the marks, the last line and the table's markup are only tested.
-- **A call that has ended keeps its figures.** No tick changes its entry, against the same rival, whatever is pressed.
-- **The account gives no twelve away.** An entry names who got its twelve just when that has landed.
-- **A replay holds what its controls led to.** However it's wound, it has the game that comes of playing the recorded controls from the call's opening, by the same code as the show. That the right controls and opening are recorded, and what's painted, are only tested.
-- The number that's chosen for a day's rehearsal isn't that of any contest of the day within a century. That the page rehearses that number, and not today's or tomorrow's, is only tested.
-- No more bouquets are caught than have been lowered.
-- Entering a score in the records never lowers a best, or changes another contest's.
+- **Votes follow the friendships.** A country that favors its neighbors gives them its biggest awards, and one that favors faraway friends gives those to them. It never passes over a country for one that it likes clearly less, though chance can settle a close call. Drawing the friendships from the contest's number is only tested.
+- **Douze changes no vote.** The show goes just as it would without her.
+- **Bars sort by total, and tied countries keep the order that they had before the latest award.** Only the country that got the award can overtake. The bars set off from where they stood, and come to rest before the next award lands.
+- **A sentence explains a tie for first,** and appears only when there is one. Its words, and that the winner really got there first, are only tested.
+- **The clues don't show an award before it lands.** That goes for the points beneath a bar, the hearts and the notebook. A green house marks a real neighbor, and the notebook is right about whom a country favors. That the points, hearts and notes appear when they should is only tested.
+- **The day's rehearsal spoils no contest of the day,** whether today's or any other within a century.
+
+Douze and her journey:
+
+- **Changes of rank are moving platforms.** While she stands on a bar or climbs it, she goes sideways as far as it does, plus what she runs, up to the edge of the stage. That she keeps her footing and rises with it is only tested.
+- **No more bouquets are caught than have been lowered.**
+- **The closing chart traces the whole journey.** Her position is noted thirty times a second, from start to finish, and never changed. With the slider at its end, the line leaves none of those steps out. That nothing hides the line is only tested.
+- **The axis can stretch to keep Douze and the highest bouquet in view,** on a stage that's at least 160 pixels tall. That it does so on every frame, and that their pictures fit the room it leaves, are only tested.
+- **The total of her bar goes below her feet or over her head,** in line with the bar, and stays on a stage of that height or more. Finding which bar she's on, that her picture fits beneath the total, and that nothing else covers it are only tested.
+
+Bests, ghosts and calls:
+
+- **Entering a score never lowers a best,** or changes another contest's. That doesn't protect what the browser has saved: if the bests can't be read, they all start afresh, and nothing is said.
+- **The ghost's run is a whole show of this contest, whose catches equal the best.** If such a run has been kept, there's one to race. A run has its show's catches, and its journey to within a hundredth of a bar's width and a tenth of a point, up to a height of 1,000 points. That it was really played isn't proved, so a run that's forged in the browser's storage would be raced.
+- **The right runs are kept,** ten at most. A show's run is kept if it beats the kept one, or if it has the best and there's none. Otherwise the kept one stays. Another contest's run is dropped only if it no longer equals its best, or to make room for an eleventh, when it's the one that was last finished longest ago.
+- **Call by call adds up, at any moment of a show.** It has a row for each call so far, in order, and each catch is in the call that it was made in. Douze's catches add up to the score, and that less the ghost's is the pace. At the end there are sixteen rows, and the ghost's add up to its whole score. Each row's caller, "threw her", the marks, the last line, and which run fills the Ghost column are only tested.
+- **A call that has ended keeps its figures,** whatever happens later in the show.
+- **Call by call names who got a twelve once it has landed,** and never before.
+- **A replay shows what its recorded controls lead to,** by the same rules as the show, wherever the slider is moved. That the right controls and starting point were recorded is only tested.
 
 These are only tested.
 
@@ -84,7 +92,7 @@ These are only tested.
 - The total of her bar keeps still as she runs and hops, and she hides no neighbor's while she stands. One test looks at about a hundred moments of a show, in six windows.
 - The ghost changes nothing. The rules of a tick are never given it, and a show beside a ghost that catches 77 saves the same run as one without. It keeps the show's time, stays behind Douze and the totals, and gets its arrow. The pace is level on every frame of the same play.
 - Runs through a reload, eleven contests, two tabs, a best from before there were runs, unreadable runs and full storage.
-- The pause dialog's table: its rows and totals, the Ghost switch, that a click replays nothing, and that a show with three pauses saves the same run as one with none. Its controls are in view and nothing is cut off at the side in 24 windows, and at 320 by 320 the keyboard reaches every row. The tests' browser draws no scroll bars, so a narrower window stands in for them.
+- The pause dialog's table: its rows and totals, the Ghost switch, that a click replays nothing, and that an untouched show with three pauses saves the same run as one with none. Its controls are in view and nothing is cut off at the side in 24 windows, and at 320 by 320 the keyboard reaches every row. The tests' browser draws no scroll bars, so a narrower window stands in for them.
 - A replay's bars, bouquets and lines, its speed, its slider, and that Save picture then gives the same bytes as from the closing chart. It makes no cues for the sound to play, but no test listens.
 - Three recorded games still give the same votes, catches and journey, and the same keys give the same figures on a small screen.
 - What the page shows. Tests in Chromium play whole shows of contest 7, and read the bars, the clues, the bouquets and the mascot from the canvas's pixels. One looks for each step of a winding journey on the closing chart, and another reads every total that's written on the canvas, frame by frame. A third plays contest 21, and compares its closing chart with and without the journey at each footprint.
