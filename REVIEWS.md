@@ -50,3 +50,60 @@ These limits are in README.md, and the owner has accepted them. Each was tried, 
 - One damaged run loses every contest's ghost, without a word. A forged run is raced. A better show whose run doesn't fit loses the old ghost too.
 - Leave, Start over and a reload drop a show, or its closing chart, without asking.
 - A runaway leader puts bouquets out of reach. In contest 900, eight hang too high for a timed hop on their call's twelve.
+
+## 2027-01-09, second review, of f8c70bb
+
+The code is as it was for the review above, so its four bugs are still open. This one looked elsewhere, and saw five small bugs: one in pausing, and four in how the page looks. None loses a best or a run, or changes a vote or a total.
+
+### What was tried
+
+The released site was played in Chromium, by keys, mouse and emulated touch.
+
+- A whole show in real time, with the processor four times slower for 80 seconds of it, took 192 seconds. The sound's output was measured. It didn't clip, and was silent in the rehearsal, a pause, a replay and with Sound off.
+- A show in which the window changed size every four seconds, between 30 by 30 and 3840 by 2160, gave the same catches, throws and height as an ordinary one. Nothing panicked, there or in ten shows in one tab.
+- A winding run in contest 96 was raced after a reload. The canvas's description had the ghost on her bar at 381 of the 383 moments when she had stood. The other two fell between footprints.
+- Quick P, Esc and double presses, steering straight after Resume, dragging out of the dialog, a long touch, a right click while steering, Back, and a frozen tab. Both sliders, the saved picture, the copied link, notices in play and in a pause, forced colors, and the accessibility tree.
+- Not tried: another browser, a real phone, a screen reader, or listening to the sound.
+
+### Bugs, worst first
+
+**5. A pause ends by itself if Space was down when it began.**
+
+- Input: in contest 5 at 1280 by 800, hold Space to hop, so that the key repeats. Click Pause, and let go of Space a second later.
+- Right: the show stays paused, since nothing has been pressed since Pause. A held Esc doesn't end a pause either.
+- Seen: the dialog opens, and then closes as Space comes up. The votes go on while the player is taking their hands away. It stays paused if the key doesn't repeat after the click.
+
+**6. On a narrow phone, two totals on the closing chart run together into one number.**
+
+- Input: at 320 by 568, finish contest 40, whose top two have 111 each. Of the first 2,999 contests, 67 have two totals of 100 or more.
+- Right: "111" and "111", apart. README.md says that from 320 by 320 up, "what's beneath a bar keeps to its own place".
+- Seen: "111111", in two colors, and the same in the saved picture. Each total is 37.6 pixels wide, in a place of 35.9. At 360 wide there are 3 pixels between them. That's with DejaVu Sans as the system's font. In one as narrow as Liberation Sans they would fit.
+
+**7. In a light high-contrast theme, the Sound button can't be seen while the sound is on.**
+
+- Input: open the page with `forced-colors: active` and a light color scheme, and start a show.
+- Right: the button is visible, as Pause is beside it. It's the only way to silence the game.
+- Seen: its icon and border are #f6f0ff on white. It appears once the sound is off, and it's visible in a dark theme. In the light one, the closing chart's slider also has no track, and is only a small ring.
+
+**8. On a phone, "Douze points!" is cut off at the right edge.**
+
+- Input: at 320 by 568, play contest 5 untouched, and look at 81.9 seconds, just after Kazoostan's twelve throws her from last place.
+- Right: the whole cheer is on the stage.
+- Seen: it runs 11 pixels past the edge, and loses its "!" and part of its "s". It's 6 pixels at 360 wide, and 2 at 390. That's in DejaVu Sans too, but at 320 it wouldn't fit in Liberation Sans either.
+
+**9. In a pause, the notice of a failed save has a Dismiss button that can hardly be read.**
+
+- Input: finish contest 5, choose Play again, fill the storage, pause, and switch Ghost off.
+- Right: "Dismiss" is as legible as it is outside a pause. At 320 by 320 the notice covers the foot of the table, so it has to be dismissed.
+- Seen: it's near-black on dark purple, #151412 on #35246b. The button does work.
+
+**Bug 3 isn't only Hop's.** Steering does it too. On a touch screen of 820 by 1180, tap the stage at (200, 935) just after the show ends. That presses Play again, and the closing chart and replays are lost. So does a mouse at (200, 857) in a window of 960 by 1040.
+
+### For the owner to decide
+
+- **Should there be a way back from New contest?** It replaces the address, so Back leaves the site, and nothing lists the contests that have been played. The last contest's best and ghost are still saved, but a player who didn't note its number can't find them.
+- **Should a last press of Space scroll the results away?** Pressed just after the show ends, at 1024 by 768, it scrolls the whole closing chart out of view as it begins to unroll. At 1280 by 800 it scrolls away the score and Play again.
+- **Should a phone's player be able to read the notebook in a pause?** At 390 by 780 the map and the notebook are below the fold, and the page doesn't scroll while it's paused. So they can be read only by scrolling away from a show that's running.
+- **Should a notice cover Hop?** At 390 by 780, after Copy link and then Play again, "Copied" lies over Hop for about four seconds. The notice of a failed save stays over it until it's dismissed.
+- **Should the closing chart's slider say where it is?** It gives a screen reader "23040" at its end, where a replay's slider gives seconds.
+- **Should P pause on any keyboard?** With a Russian layout that key does nothing, though A, D and W go by their position. Esc still pauses.
