@@ -1,5 +1,5 @@
 import json
-import test_tabs { BoundingBox, BrowserTab, TestColor, css, open_tab, wait }
+import test_tabs { BoundingBox, BrowserTab, TestColor, css, open_blank_tab, open_tab, wait }
 import ./rules/contest { Seed }
 import ./rules/game { Game }
 import ./rules/mascot { Controls }
@@ -22,6 +22,15 @@ pub fn play_show(tab: BrowserTab, button: Str, holding: Str? = none) {
 
 pub fn open_contest(browser: Str = "tab") -> BrowserTab {
   tab = open_tab("/?contest=5", browser: browser)
+  tab.set_frame_rate(4)
+  tab
+}
+
+pub fn open_contest_on_touch_screen(width: Int, height: Int) -> BrowserTab {
+  tab = open_blank_tab()
+  tab.add_touch_screen()
+  tab.resize(width, height)
+  tab.visit("/?contest=5")
   tab.set_frame_rate(4)
   tab
 }
