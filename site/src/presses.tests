@@ -1,6 +1,7 @@
 // What a finger or the mouse presses. These are all in contest 5.
+import random
 import test_tabs { BoundingBox, BrowserTab, css, wait }
-import ./helpers { open_contest, open_contest_on_touch_screen }
+import ./helpers { keep_game, open_contest, open_contest_on_touch_screen, untouched_game }
 
 with test_tabs
 
@@ -72,5 +73,107 @@ test "late presses where the stage was leave the results, even one that lifts af
   // The same press is taken now, so those were on a button.
   put_down(tab, pointer, at)
   lift(tab, pointer)
+  expect tab.is_visible("Pause")
+}
+
+// These are the middles of those that are in view, which on a wide screen include some calls.
+fn result_controls(tab: BrowserTab, height: Int) -> List<(F64, F64)> {
+  tab.bounding_boxes(css(":is(.caption, .panel) :is(button, input, label, .calls td:last-child)"))
+    .map(middle)
+    .filter(at => at.1 < F64(height))
+}
+
+// With less motion preferred, none of this changes unless something is pressed.
+fn all_of_results(tab: BrowserTab) -> (Text, Bool, Text?, Int) {
+  (tab.screen(), tab.is_focused(css(".verdict")), tab.copied(), tab.downloads().size)
+}
+
+test "no early press or drag on any control of the results does anything, and a later one does" {
+  set_time_limit(300s)
+  (width, height) = each((412, 780), (820, 1180), (1280, 1000))
+  tab = open_contest_on_touch_screen(width, height)
+  tab.set_reduced_motion(true)
+  play_to_end(tab, "Start the show")
+  (untouched, controls) = (all_of_results(tab), result_controls(tab, height))
+  expect controls.size >= 4
+  for gap in [0ms, 990ms] {
+    wait(gap)
+    for pointer in Pointer.all {
+      for at in controls {
+        put_down(tab, pointer, at)
+        lift(tab, pointer)
+        expect all_of_results(tab) == untouched
+      }
+
+      drag_slider(tab, pointer)
+      expect all_of_results(tab) == untouched
+    }
+  }
+
+  wait(20ms)
+  expect all_of_results(tab) == untouched
+  for pointer in Pointer.all {
+    tab.type("Retrace your journey", "23040")
+    drag_slider(tab, pointer)
+    expect tab.value("Retrace your journey") == "0"
+  }
+}
+
+fn drag_slider(tab: BrowserTab, pointer: Pointer) {
+  box = tab.bounding_box(css("#retrace"))
+  put_down(tab, pointer, middle(box))
+  if pointer == :finger {
+    tab.finger_move(css("#retrace"), 1.0, box.height / 2.0)
+  } else {
+    tab.point_at(css("#retrace"), 1.0, box.height / 2.0)
+  }
+
+  lift(tab, pointer)
+}
+
+// Each show has a press that spans its end, and then one that spans the end of the second after it.
+test "an early press does nothing, wherever it went down and whenever it's lifted" {
+  set_time_limit(10m)
+  pointer = each(Pointer.finger, Pointer.mouse)
+  tab = open_contest_on_touch_screen(412, 780)
+  tab.set_reduced_motion(true)
+  keep_game(tab, untouched_game())
+  play_to_end(tab, "Start the show")
+  var rng = random.new(1)
+  for at in result_controls(tab, 780) {
+    tab.press_in("Play again", "enter")
+    wait(191900ms)
+    put_down(tab, pointer, at)
+    wait(100ms)
+    untouched = all_of_results(tab)
+    lag = Duration.from_ms(rng.below(300))
+    wait(lag)
+    lift(tab, pointer)
+    expect has_results(tab) and all_of_results(tab) == untouched
+    wait(900ms - lag)
+    put_down(tab, pointer, at)
+    wait(Duration.from_ms(rng.between(150, 2000)))
+    lift(tab, pointer)
+    wait(1s)
+    expect has_results(tab) and all_of_results(tab) == untouched
+  }
+}
+
+test "an early finger that's still down holds up neither the keyboard nor a later click" {
+  set_time_limit(300s)
+  tab = open_contest()
+  play_to_end(tab, "Start the show")
+  tab.finger_down("Play again", 10.0, 10.0)
+  tab.press_in("1 Discovia's jury", "enter")
+  expect tab.is_visible("Whole show")
+  wait(2s)
+  tab.click("Whole show")
+  expect not tab.is_visible("Whole show")
+  tab.finger_up()
+  expect has_results(tab)
+
+  // An assistive tool may send a click and nothing else.
+  wait(1s)
+  tab.fire_event("Play again", "click")
   expect tab.is_visible("Pause")
 }
