@@ -26,6 +26,7 @@ It's written in Stet, and needs Node 22.15 or later. Stet's pages are experiment
 - The closing chart unrolls for eight seconds. Someone who prefers less motion gets the whole journey at once, with the slider at its end, on an axis that keeps still. The rehearsal stands still for them too.
 - A contest's number is its seed, so `?contest=7` has the same votes and bouquets for everyone. Without a number you get the contest of the day, by UTC. The browser keeps your best for each.
 - A reload keeps the bests, their runs and the switches, so a show that's under way, or a closing chart and its replays, is lost. Start over and Leave don't ask first.
+- The results appear as the show ends, but a finger or mouse that goes down during the show, or in the first second after it, presses nothing in them, whenever it's lifted. That includes the slider. The keyboard, Sound and any notice work at once.
 - One press of Hop is one hop. A finger or a mouse hops as it goes down. Enter on the button hops too, and so does an assistive tool's click.
 - Of two held keys, or two fingers on the stage, the newer steers, and the older takes over when that's let go.
 
@@ -99,6 +100,7 @@ These are only tested.
 - Nothing in the header, the caption or the account is cut off, in a range of windows from 320 by 320 up, and what's beneath a bar keeps to its own place.
 - With less motion preferred, nothing on the stage moves by itself before or after the show.
 - One press of Hop is one hop, by finger, mouse, Enter, Space or a bare click, each after any other. No real assistive tool has been tried.
+- An early press does nothing to any control of the results that's in view, by finger or mouse, in three windows.
 - The keys, the pointer, touch, pausing, saving and sharing, and that a rehearsal sets no record.
 
 A saved run's length, and how many there are, are checked each time that they're read. No other rule rests on a check at run time. An index or a sum that the compiler hasn't proved safe is checked as it runs, so it isn't proved that the page never panics. The tests read the canvas's text on its way to the browser, so how legible it is was checked only by eye. The sound runs in the tests, but nobody has listened to it.

@@ -8,6 +8,7 @@ import ./controls
 import ./ghost_switch { GhostSwitch }
 import ./notebook { Notebook }
 import ./paint/brush { CanvasLettering, Lettering }
+import ./presses
 import ./results { Results, Retrace }
 import ./session
 import ./sound { SoundButton }
@@ -20,6 +21,7 @@ view Page() {
   <main
     id="studio"
     class="studio dark {session.phase.name}"
+    on.mount={presses.watch_presses()}
     on.keydown={press_key(event)}
     on.keyup={controls.release_key(event)}
   >

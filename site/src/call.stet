@@ -1,14 +1,12 @@
 // The caption under the stage, which shows who's on the air and what they've awarded.
 import ./controls
 import ./flag { Flag }
+import ./presses { longest_click_delay_ms }
 import ./rules/ballot { scale }
 import ./rules/clues
 import ./rules/contest { ballot_count }
 import ./rules/scoreboard { Award }
 import ./session
-
-// A pointer's click comes within this long of its being lifted.
-const longest_click_delay_ms = 400.0
 
 live call = session.game.show.call()
 live ballot = session.game.show.ballot()

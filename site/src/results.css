@@ -39,6 +39,9 @@
 .track { display: flex; flex-basis: 100%; align-items: center; gap: 0.75rem }
 .track button { flex: none; height: 2rem; min-height: 0 }
 
+/* A finger drags a slider without any click or mousedown. */
+.settling input { pointer-events: none }
+
 /* The track has the colors of the line, so it's also the chart's key. */
 .retrace input {
   appearance: none;

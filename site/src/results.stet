@@ -3,6 +3,7 @@
 import extra/data_table
 import ./account { Account }
 import ./flag { Flag }
+import ./presses
 import ./rules/bouquets { bouquet_count }
 import ./rules/contest { ballot_count }
 import ./rules/standings { Standing, billing, final_standings, tie_for_first }
@@ -80,7 +81,7 @@ pub view Retrace() {
   <div class="retrace" class.replaying={@offset is not none}>
     <label for="retrace">"Retrace your journey"</label>
     <p>"Call {@call + 1}, {@ballot.voter.title}'s {@ballot.round.title}: {@progress}"</p>
-    <div class="track">
+    <div class="track" class.settling={not presses.has_settled}>
       if @offset is some(ticks) {
         <input
           id="retrace"

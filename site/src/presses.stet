@@ -1,0 +1,61 @@
+// Decides which presses of a finger or the mouse count as clicks.
+import browser
+import ./session
+
+// A pointer's click comes within this long of its being lifted.
+pub const longest_click_delay_ms = 400.0
+
+// The results appear under fingers that are still playing, so at first they take no presses.
+const settling_time = 1s
+
+pub var has_settled = false
+
+// These are the pointers that are down, and have been since before the results had settled.
+var early_pointers = Set<Int>()
+
+// A click or a mousedown belongs to the pointer that last went down or up. If that one was early,
+// this is when it did.
+var early_at: F64? = none
+
+task settle {
+  restart on session.phase
+
+  @has_settled = false
+  if session.phase != :finished { return }
+  await sleep(settling_time)
+  @has_settled = true
+}
+
+pub fn watch_presses() {
+  window.on_pointerdown(event => note_down(event), capture: true)
+  window.on_pointerup(event => note_up(event), capture: true)
+  window.on_pointercancel(event => note_up(event), capture: true)
+
+  // A mousedown moves the focus and the slider. A key's click has no count.
+  window.on_mousedown(event => drop_if_early(event), capture: true)
+  window.on_click(event => if event.detail > 0 { drop_if_early(event) }, capture: true)
+}
+
+fn note_down(event: browser.PointerEvent) {
+  if @has_settled {
+    _ = @early_pointers.swap_remove(event.pointer_id)
+    @early_at = none
+  } else {
+    _ = @early_pointers.add(event.pointer_id)
+    @early_at = event.time_stamp
+  }
+}
+
+fn note_up(event: browser.PointerEvent) {
+  was_early = @early_pointers.swap_remove(event.pointer_id)
+  @early_at = if was_early { event.time_stamp } else { none }
+}
+
+// A tap clicks whatever is there as it lifts, so it may have gone down on something else.
+fn drop_if_early(event: MouseEvent) {
+  is_early = @early_at is some(time) and event.time_stamp - time < longest_click_delay_ms
+  if is_early and event.target_element?.closest(".finished :is(.caption, .panel)") is not none {
+    event.prevent_default()
+    event.stop_propagation()
+  }
+}
