@@ -134,3 +134,40 @@ test "with room for a best but not for a run, the best is saved, and there's no 
   tab.click("Play again")
   expect pace(tab) is none and not has_rival(tab)
 }
+
+fn has_notice(tab: BrowserTab) -> Bool {
+  tab.is_visible("Your changes couldn't be saved on this device.")
+}
+
+fn fail_to_save() -> BrowserTab {
+  tab = open_contest()
+  tab.set_storage_full(true)
+  play_show(tab, "Start the show")
+  expect has_notice(tab)
+  tab.click("Dismiss")
+  wait(1s)
+  expect not has_notice(tab)
+  tab
+}
+
+test "after a failed save and another tab's show, the next show is saved beside that one" {
+  set_time_limit(10m)
+  tab = fail_to_save()
+  tab.set_storage_full(false)
+  other = start_show(frame_rate: 4, contest: 2)
+  wait(193s)
+  other.close()
+  play_show(tab, "Play again")
+  expect not has_notice(tab)
+  for (contest, best) in [(5, 3), (2, 2)] {
+    tab.visit("/?contest={contest}")
+    expect tab.is_visible("Your best here is {best} bouquets.") and has_rival(tab, contest)
+  }
+}
+
+test "a second show that can't be saved brings the notice back" {
+  set_time_limit(300s)
+  tab = fail_to_save()
+  play_show(tab, "Play again")
+  expect has_notice(tab)
+}
