@@ -1,8 +1,15 @@
 // Which shows are kept to be raced. A show has a pace just when it has a rival.
+import json
+import random
 import test_tabs { BrowserTab, css, wait }
 import ./helpers {
-  hold_key, open_contest, open_with_rival, pace, play_show, saved_runs, start_show, untouched_game,
+  hold_key, keep_game, played, open_contest, open_with_rival, pace, play_show, saved_runs,
+  start_show, untouched_game,
 }
+import ./rules/contest { Seed }
+import ./rules/mascot { Controls }
+import ./rules/records { Records }
+import ./rules/runs { Runs }
 
 with test_tabs
 
@@ -170,4 +177,85 @@ test "a second show that can't be saved brings the notice back" {
   tab = fail_to_save()
   play_show(tab, "Play again")
   expect has_notice(tab)
+}
+
+type Room = nothing | only_bests | plenty
+
+fn leave_room(tab: BrowserTab, room: Room) {
+  tab.set_storage_full(false)
+  tab.store(:local, "ballast", none)
+  used = tab.stored_keys(:local).sum(key => key.size + (tab.stored(:local, key) else "").size)
+  if room == :only_bests {
+    tab.store(:local, "ballast", "x".repeat(5 * 1024 * 1024 - 2000 - used))
+  }
+
+  tab.set_storage_full(room == :nothing)
+}
+
+fn stored_bests(tab: BrowserTab) -> Records {
+  json.try_decode<Records>(tab.stored(:local, "records") else "") else panic("they can be read")
+}
+
+fn has_stored_run(tab: BrowserTab, contest: Seed) -> Bool {
+  runs = json.try_decode<Runs>(tab.stored(:local, "runs") else "") else panic("they can be read")
+  runs.rival(contest, stored_bests(tab)) is not none
+}
+
+fn number_after(text: Str, words: Str) -> Int {
+  (text.cut_text(words).1 else "").cut(' ').0.to_int() else panic("a number follows")
+}
+
+// Each amount of room follows each other. What else happens between the shows is drawn.
+test "whatever failed before, a show's best is saved or there's a notice, and no best is lost" {
+  set_time_limit(15m)
+  var rng = random.new(each(1, 2))
+  tab = open_contest()
+  tab.resize(640, 480)
+  keep_game(tab, played(2, _ => Controls {}))
+  var bests = Map<Int, Int>()
+  bests[2] = 2
+  rooms: List<Room> = [
+    :nothing, :nothing, :plenty, :plenty, :only_bests, :nothing, :only_bests, :only_bests, :plenty,
+    :nothing,
+  ]
+
+  for round, room in rooms {
+    leave_room(tab, :plenty)
+    if rng.chance(0.6) {
+      var others = stored_bests(tab)
+      others.enter(100 + round, 40)
+      bests[100 + round] = 40
+      tab.store(:local, "records", json.encode(others), is_heard: rng.chance(0.5))
+    }
+
+    leave_room(tab, room)
+    if has_notice(tab) and rng.chance(0.6) { tab.click("Dismiss") }
+    if round > 0 and rng.chance(0.6) { tab.press_in("New contest", "enter") }
+    tab.press_in(
+      if tab.is_visible("Play again") { "Play again" } else { "Start the show" },
+      "enter",
+    )
+    if rng.chance(0.5) { hold_key(tab, "left", 193s) } else { wait(193s) }
+    contest = Seed(number_after(tab.address(), "="))
+    score = number_after(tab.texts(css(".verdict"))[0], "You caught ")
+    best = max(score, bests.get(contest) else 0)
+    bests[contest] = best
+    saved = stored_bests(tab)
+    expect saved.best(contest) == best or has_notice(tab)
+    expect tab.count(css(":is(p, span, div):not(:has(p, span, div))", showing: "be saved")) <= 1
+    if room != :nothing {
+      expect not has_notice(tab) and bests.all((seed, wanted) => saved.best(seed) == wanted)
+    }
+
+    if room == :plenty and score == best { expect has_stored_run(tab, contest) }
+    expect has_stored_run(tab, 2)
+  }
+}
+
+test "with storage full, a show that the saved best already covers brings no notice" {
+  set_time_limit(300s)
+  tab = open_with_rival()
+  tab.set_storage_full(true)
+  play_show(tab, "Start the show")
+  expect tab.is_visible("Your best here is 3.") and not has_notice(tab)
 }
