@@ -33,6 +33,7 @@ It's written in Stet, and needs Node 22.15 or later. Stet's pages are experiment
 ## Racing your best
 
 - **The kept run.** A finished show is kept as its contest's run if it's the first, or beats the best, or equals a best that has no run. Rehearsals and unfinished shows keep nothing. Ten contests have runs at most. An eleventh drops the run of the one that was last finished longest ago, whatever that show scored, and its best stays.
+- **A best that can't be saved** brings a notice, after every such show, which stays until it's dismissed or the bests have been saved. Until a reload it still counts in that tab, and it's saved with the next show that finds room, beside other tabs' bests. Its run is gone, and a run that doesn't fit goes without a word.
 - A run counts only while its catches equal the best. So if a better show's run can't be saved, there's no ghost until that best is equaled. The runs are saved together, apart from the bests. If they can't be read, the game and the bests carry on without any of them, and nothing is said.
 - **The ghost** is a pale Douze who retraces the kept run in the show's time. It's silent, takes no bouquet, and goes behind Douze and every total. The axis never stretches for it, and while any of it is above the stage, an arrow at the top edge marks its place. The rival is fixed when a show starts, and Start over starts a new show. A rehearsal has none.
 - **The pace,** by the score, is your catches so far less the ghost's by the same moment. The Ghost switch hides both. It's on the opening screen and in the pause dialog when there's a run to race, starts on, and is remembered.
@@ -74,7 +75,7 @@ Douze and her journey:
 
 Bests, ghosts and calls:
 
-- **Entering a score never lowers a best,** or changes another contest's. That doesn't protect what the browser has saved: if the bests can't be read, they all start afresh, and nothing is said.
+- **Entering a score never lowers a best,** or changes another contest's. When a tab's unsaved bests join the saved ones, each contest has the higher. That doesn't protect what the browser has saved: if the bests can't be read, they all start afresh, and nothing is said.
 - **The ghost's run is a whole show of this contest, whose catches equal the best.** If such a run has been kept, there's one to race. A run has its show's catches, and its journey to within a hundredth of a bar's width and a tenth of a point, up to a height of 1,000 points. That it was really played isn't proved, so a run that's forged in the browser's storage would be raced.
 - **The right runs are kept,** ten at most. A show's run is kept if it beats the kept one, or if it has the best and there's none. Otherwise the kept one stays. Another contest's run is dropped only if it no longer equals its best, or to make room for an eleventh, when it's the one that was last finished longest ago.
 - **Call by call adds up, at any moment of a show.** It has a row for each call so far, in order, and each catch is in the call that it was made in. Douze's catches add up to the score, and that less the ghost's is the pace. At the end there are sixteen rows, and the ghost's add up to its whole score. Each row's caller, "threw her", the marks, the last line, and which run fills the Ghost column are only tested.
@@ -92,7 +93,7 @@ These are only tested.
 - It pays to learn who favors their neighbors. Over four contests, a simulated player who knows catches at least a quarter more than one who doesn't.
 - The total of her bar keeps still as she runs and hops, and she hides no neighbor's while she stands. One test looks at about a hundred moments of a show, in six windows.
 - The ghost changes nothing. The rules of a tick are never given it, and a show beside a ghost that catches 77 saves the same run as one without. It keeps the show's time, stays behind Douze and the totals, and gets its arrow. The pace is level on every frame of the same play.
-- Runs through a reload, eleven contests, two tabs, a best from before there were runs, unreadable runs and full storage.
+- Runs through a reload, eleven contests, two tabs, a best from before there were runs, unreadable runs and full storage. In two series of ten shows, with storage full, tight or free and other tabs saving, each best is saved or there's a notice, and none is lost once there's room.
 - The pause dialog's table: its rows and totals, the Ghost switch, that a click replays nothing, and that an untouched show with three pauses saves the same run as one with none. Its controls are in view and nothing is cut off at the side in 24 windows, and at 320 by 320 the keyboard reaches every row. The tests' browser draws no scroll bars, so a narrower window stands in for them.
 - A replay's bars, bouquets and lines, its speed, its slider, and that Save picture then gives the same bytes as from the closing chart. It makes no cues for the sound to play, but no test listens.
 - Three recorded games still give the same votes, catches and journey, and the same keys give the same figures on a small screen.
@@ -109,6 +110,6 @@ A saved run's length, and how many there are, are checked each time that they're
 
 - site/src/rules has the rules, with no vars or views. `contest` casts every ballot from the seed, `show` announces them to the `scoreboard`, and `game` adds the `mascot`. `run` and `runs` are what's saved for the ghost, `account` has the calls' figures, and `replay` plays a call again from its controls. Positions are in the chart's own places and points, so the game is the same on any screen.
 - site/src/paint draws on the canvas. Its text goes through the port `Lettering`, so that tests can read it.
-- The rest of site/src is the page. `session` has its state, and `stage` has its frame loop.
+- The rest of site/src is the page. `session` has its state, `saving` keeps the bests and runs, `presses` decides what a finger or the mouse clicks, and `stage` has the frame loop.
 
 It uses Stet's look, icons, dialog, toasts and data table. It leaves out widgets/shortcuts, which runs a command for each press, where the game needs to know which keys are being held.

@@ -249,6 +249,7 @@ test "whatever failed before, a show's best is saved or there's a notice, and no
 
     if room == :plenty and score == best { expect has_stored_run(tab, contest) }
     expect has_stored_run(tab, 2)
+    expect tab.stored_keys(:local).all(key => key is "records" | "runs" | "ballast")
   }
 }
 

@@ -7,11 +7,10 @@ import ./rules/calendar { rehearsal_seed, seed_of_day }
 import ./rules/contest { Seed, max_seed }
 import ./rules/game { Cue, Game }
 import ./rules/mascot { Controls }
-import ./rules/records { Records }
 import ./rules/replay { Replay, Tape, last_offset }
 import ./rules/run { Run }
-import ./rules/runs { Runs }
 import ./rules/timetable { Call, Tick, call_ticks, show_ticks, tick_seconds }
+import ./saving
 
 const unrolling_ms = 8000.0
 
@@ -21,16 +20,12 @@ pub var seed = seed_in_address() else seed_of_day(Clock.now().ms() / 24h.ms())
 pub var phase = Phase.rehearsing
 pub var game = rehearsal(@seed)
 
-live records = storage.slot("records", Records())
-pub live best = @records.value.best(@seed)
-
-// The game carries on without a run that can't be saved, so that's no cause for alarm.
-live runs = storage.slot("runs", Runs(), shows_notice: false)
+pub live best = saving.records.best(@seed)
 
 // This is the run that was kept when the show started, whatever has been kept since.
 pub var rival: Run? = none
 
-pub live has_kept_run = @runs.value.rival(@seed, @records.value) is not none
+pub live has_kept_run = saving.rival(@seed) is not none
 
 live ghost_switch = storage.slot("ghost", true)
 pub live is_ghost_on = @ghost_switch.value
@@ -79,11 +74,11 @@ pub fn rehearse() {
 
 pub fn start() {
   controls.release_all()
-  read_saved()
+  saving.read_again()
   @game = Game(@seed)
   @tape = Tape()
   @replay = none
-  @rival = @runs.value.rival(@seed, @records.value)
+  @rival = saving.rival(@seed)
   @phase = :playing
 }
 
@@ -104,19 +99,6 @@ task pause_when_away {
     await Window.wait_for(["blur", "visibilitychange"])
     pause()
   }
-}
-
-// A tab that's frozen in the background doesn't hear of a best that's set in another.
-task refresh_records {
-  loop {
-    await Window.wait_for(["visibilitychange"])
-    read_saved()
-  }
-}
-
-fn read_saved() {
-  @records.read_again()
-  @runs.read_again()
 }
 
 // Lets this much time pass, and returns what happened in it.
@@ -142,29 +124,9 @@ fn next_controls() -> Controls {
 
 fn close_show() {
   if @phase == :rehearsing { return rehearse() }
-  keep(Run(@game))
+  @earlier_best = saving.keep(Run(@game))
   @phase = :finished
   unroll_journey()
-}
-
-// The best is saved first, so that a run never takes the room that it needs.
-fn keep(run: Run) {
-  earlier = @records.change(it => {
-    before = copy it
-    it.enter(run.seed, run.score())
-    before
-  })
-
-  @earlier_best = earlier.best(run.seed)
-  if @records.has_failed { return }
-  earlier_runs = @runs.change(it => {
-    before = copy it
-    it.enter(run, earlier)
-    before
-  })
-
-  // A slot holds on to what it couldn't save, which would give this tab a ghost of its own.
-  if @runs.has_failed { @runs.set(earlier_runs) }
 }
 
 action unroll_journey() {

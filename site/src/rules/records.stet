@@ -16,3 +16,19 @@ pub fn Records.enter(edit self, seed: Int, score: Int) {
 
   @bests[seed] = max(score, @best(seed) else score)
 }
+
+pub fn Records.merged(self, other: Records) -> Records {
+  // Each contest has the higher of its two bests, and none is lost or made up.
+  claim every seed: Int {
+    result.best(seed) == match (@best(seed), other.best(seed)) {
+      (some(ours), some(theirs)) => some(max(ours, theirs))
+      (ours, none) => ours
+      (none, theirs) => theirs
+    }
+  }
+
+  var both = self
+  for seed, score in other.bests { both.enter(seed, score) }
+
+  both
+}
