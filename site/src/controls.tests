@@ -230,3 +230,37 @@ test "one press of Hop is one hop, however it's made and whichever came before" 
 
   expect wrong == Set()
 }
+
+type Pausing = p | escape | buttons
+
+test "a key that's held through a pause steers on, as if there had been none" {
+  set_time_limit(10m)
+  pausing = each(Pausing.p, Pausing.escape, Pausing.buttons)
+  tab = start_show(contest: 5)
+  tab.key_down("left")
+  wait(200ms)
+  for button in ["Pause", "Resume"] {
+    if pausing == :buttons { tab.click(button) } else { tab.press(pausing.name) }
+  }
+
+  wait(1300ms)
+  expect whereabouts(tab) == "standing on Fjordania"
+  tab.set_frame_rate(4)
+  wait(191s)
+  expect tab.is_visible("You caught 0 of 96 bouquets.")
+  expect tab.texts(css(".figures dd")) == ["3", "1 of 16", "153 pts"]
+}
+
+test "a key that goes down in a pause steers as that ends, unless it has been let go" {
+  set_time_limit(120s)
+  is_let_go = each(false, true)
+  tab = start_show(contest: 5)
+  wait(200ms)
+  tab.press("p")
+  tab.key_down("left")
+  if is_let_go { tab.key_up("left") }
+  tab.press("p")
+  wait(1300ms)
+  expect whereabouts(tab)
+    == if is_let_go { "standing on Glitzerland" } else { "standing on Fjordania" }
+}
