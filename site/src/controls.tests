@@ -1,7 +1,8 @@
 import random { Rng }
 import test_tabs { BrowserTab, css, open_blank_tab, wait }
-import ./helpers { hold_key, start_show, whereabouts }
+import ./helpers { hold_key, saved_runs, start_show, whereabouts }
 import ./rules/countries { Country }
+import ./rules/game { Game }
 
 // Until the first award, the bars stand in the table's order and Douze starts on Glitzerland's.
 with test_tabs
@@ -263,4 +264,117 @@ test "a key that goes down in a pause steers as that ends, unless it has been le
   wait(1300ms)
   expect whereabouts(tab)
     == if is_let_go { "standing on Glitzerland" } else { "standing on Fjordania" }
+}
+
+const ways_to_resume: List<Text> = ["p", "escape", "enter", "space", "Resume", "outside"]
+
+fn resume_by(tab: BrowserTab, way: Str) {
+  match way {
+    "Resume" => tab.click(way)
+    "outside" => {
+      tab.point_at(css("dialog"), -50.0, 5.0)
+      tab.pointer_down()
+      tab.pointer_up()
+    }
+    else => tab.press(way)
+  }
+
+  expect not tab.is_visible("Resume")
+}
+
+// The keys that are held are listed oldest first.
+fn toggle_a_key(tab: BrowserTab, edit held: List<Text>, edit rng: Rng) {
+  key: Text = ["left", "right", "a", "d"][rng.below(4)]
+  if held.find(key) is some(at) {
+    tab.key_up(key)
+    held.remove(at)
+  } else {
+    tab.key_down(key)
+    held.push(key)
+  }
+}
+
+// The model is given only the keys that are down as the show goes on, and knows of no pause.
+test "whatever is pressed before, in and after pauses, the run is that of the same keys with none" {
+  set_time_limit(10m)
+  var rng = random.new(1), held = List<Text>(), game = Game(5)
+  tab = start_show(frame_rate: 4, contest: 5)
+  while not game.show.is_over() {
+    if rng.chance(0.5) { toggle_a_key(tab, edit held, edit rng) }
+    hops = rng.chance(0.3)
+    if hops { tab.press("up") }
+    if rng.chance(0.7) {
+      if rng.chance(0.3) { tab.click("Pause") } else { tab.press("p") }
+      wait(250ms)
+      for _ in 0..rng.below(3) { toggle_a_key(tab, edit held, edit rng) }
+
+      if rng.chance(0.3) { tab.press("w") }
+      if rng.chance(0.3) and held.first() is some(key) { tab.key_repeat(key) }
+      resume_by(tab, ways_to_resume[rng.below(ways_to_resume.size)])
+    }
+
+    wait(2s)
+    heading = held.last().map(key => if key is "left" | "a" { -1.0 } else { 1.0 }) else 0.0
+    for tick in 0..240 {
+      _ = game.advance(Controls { heading, hop: hops and tick == 0 })
+    }
+  }
+
+  expect tab.is_visible("Play again")
+  is_same_run = tab.stored(:local, "runs") == saved_runs(game)
+  expect is_same_run
+}
+
+test "a key that's down as Start over ends a pause steers the new show" {
+  tab = start_show(contest: 5)
+  tab.press("p")
+  tab.key_down("left")
+  tab.click("Start over")
+  wait(1500ms)
+  expect whereabouts(tab) == "standing on Fjordania"
+}
+
+// The page hears of no keyup while it's away, and a key that's still down says so by repeating.
+test "a key that may have been let go in another window doesn't stick" {
+  set_time_limit(180s)
+  (is_pressed_in_pause, repeats) = (each(false, true), each(false, true))
+  tab = start_show(contest: 5)
+  if is_pressed_in_pause { tab.press("p") }
+  tab.key_down("left")
+  tab.hide()
+  tab.show()
+  if repeats { tab.key_repeat("left") }
+  tab.press("p")
+  wait(1500ms)
+  expect whereabouts(tab) == "standing on {if repeats { "Fjordania" } else { "Glitzerland" }}"
+}
+
+test "a finger or the mouse that's held through a pause steers on, unless it has been lifted" {
+  set_time_limit(180s)
+  (is_finger, is_lifted) = (each(false, true), each(false, true))
+  tab = start_show(contest: 5)
+  if is_finger {
+    tab.finger_down(css("canvas"), 900.0, 300.0)
+  } else {
+    tab.point_at(css("canvas"), 900.0, 300.0)
+    tab.pointer_down()
+  }
+
+  // It slides over to the first bar during the pause.
+  first_bar = tab.bounding_box(css("canvas")).x + 100.0
+  tab.press("p")
+  x = first_bar - tab.bounding_box(css("dialog")).x
+  if is_finger {
+    tab.finger_move(css("dialog"), x, 0.0)
+  } else {
+    tab.point_at(css("dialog"), x, 0.0)
+  }
+
+  wait(1s)
+  if is_lifted and is_finger { tab.finger_up() }
+  if is_lifted and not is_finger { tab.pointer_up() }
+  tab.press("p")
+  wait(1500ms)
+  expect not tab.is_visible("Resume")
+  expect whereabouts(tab) == "standing on {if is_lifted { "Glitzerland" } else { "Fjordania" }}"
 }
