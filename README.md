@@ -29,6 +29,8 @@ It's written in Stet, and needs Node 22.15 or later. Stet's pages are experiment
 - The results appear as the show ends, but a finger or mouse that goes down during the show, or in the first second after it, presses nothing in them, whenever it's lifted. That includes the slider. The keyboard, Sound and any notice work at once.
 - One press of Hop is one hop. A finger or a mouse hops as it goes down. Enter on the button hops too, and so does an assistive tool's click.
 - Of two held keys, or two fingers on the stage, the newer steers, and the older takes over when that's let go.
+- A steering key that's down as the show resumes or starts steers at once, whenever it went down. So does a finger or mouse that has stayed on the stage through a pause. A hop key that's pressed in a pause makes no hop.
+- Leaving the window pauses the show and lets go of everything. A key that's still down afterward counts from its next repeat.
 
 ## Racing your best
 
@@ -102,6 +104,7 @@ These are only tested.
 - With less motion preferred, nothing on the stage moves by itself before or after the show.
 - One press of Hop is one hop, by finger, mouse, Enter, Space or a bare click, each after any other. No real assistive tool has been tried.
 - An early press does nothing to any control of the results that's in view, by finger or mouse, in three windows.
+- A show of random keys, with some seventy pauses that end in six ways, saves the same run as those keys give with no pause.
 - The keys, the pointer, touch, pausing, saving and sharing, and that a rehearsal sets no record.
 
 A saved run's length, and how many there are, are checked each time that they're read. No other rule rests on a check at run time. An index or a sum that the compiler hasn't proved safe is checked as it runs, so it isn't proved that the page never panics. The tests read the canvas's text on its way to the browser, so how legible it is was checked only by eye. The sound runs in the tests, but nobody has listened to it.

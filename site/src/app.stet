@@ -21,9 +21,11 @@ view Page() {
   <main
     id="studio"
     class="studio dark {session.phase.name}"
-    on.mount={presses.watch_presses()}
+    on.mount={
+      controls.watch_held()
+      presses.watch_presses()
+    }
     on.keydown={press_key(event)}
-    on.keyup={controls.release_key(event)}
   >
     <Header/>
     <div id="stage" class="stage"><Stage/></div>

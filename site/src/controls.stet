@@ -1,4 +1,5 @@
 // What the player is pressing, on the keyboard or on the stage.
+import browser
 import ./rules/mascot { Controls, Mascot }
 
 // Keys are known by their position, so A, D and W work on any layout, and with Shift held.
@@ -17,19 +18,36 @@ var held_keys: List<Text> = []
 var held_pointers: List<Pointer> = []
 var wants_hop = false
 
-// Returns false if the game has no use for the key.
-pub fn press_key(event: KeyEvent) -> Bool {
-  if hop_keys.has(event.code) {
-    if not event.repeat { hop() }
-    return true
-  }
-
-  if key_heading(event.code) is none { return false }
-  if not @held_keys.has(event.code) { @held_keys.push(event.code) }
-  true
+// What's held is followed at the window, so neither a pause nor the focus can hide a change.
+pub fn watch_held() {
+  window.on_keydown(event => note_key(event), capture: true)
+  window.on_keyup(event => @held_keys.retain(code => code != event.code), capture: true)
+  window.on_pointerup(event => release_pointer(event.pointer_id), capture: true)
+  window.on_pointercancel(event => release_pointer(event.pointer_id), capture: true)
 }
 
-pub fn release_key(event: KeyEvent) { @held_keys.retain(code => code != event.code) }
+// A key that's let go in another window is never reported. One that's still down will repeat.
+task release_when_away {
+  loop {
+    await Window.wait_for(["blur", "visibilitychange"])
+    @held_keys = []
+    @held_pointers = []
+  }
+}
+
+fn note_key(event: KeyboardEvent) {
+  if event.ctrl_key or event.meta_key or event.alt_key { return }
+  if key_heading(event.code) is not none and not @held_keys.has(event.code) {
+    @held_keys.push(event.code)
+  }
+}
+
+// This is for a key that's pressed during play. It returns false if the game has no use for it.
+pub fn press_key(event: KeyEvent) -> Bool {
+  is_hop = hop_keys.has(event.code)
+  if is_hop and not event.repeat { hop() }
+  is_hop or key_heading(event.code) is not none
+}
 
 pub fn press_pointer(id: Int, x: F64) { @held_pointers.push(Pointer { id, x }) }
 
@@ -39,15 +57,11 @@ pub fn move_pointer(id: Int, x: F64) {
   }
 }
 
-pub fn release_pointer(id: Int) { @held_pointers.retain(pointer => pointer.id != id) }
+fn release_pointer(id: Int) { @held_pointers.retain(pointer => pointer.id != id) }
 
 pub fn hop() { @wants_hop = true }
 
-pub fn release_all() {
-  @held_keys = []
-  @held_pointers = []
-  @wants_hop = false
-}
+pub fn forget_hop() { @wants_hop = false }
 
 // Gives the controls for one tick. A hop is used up by it, and of two held keys or two held fingers
 // the newer wins.

@@ -73,7 +73,7 @@ pub fn rehearse() {
 }
 
 pub fn start() {
-  controls.release_all()
+  controls.forget_hop()
   saving.read_again()
   @game = Game(@seed)
   @tape = Tape()
@@ -83,7 +83,6 @@ pub fn start() {
 }
 
 pub fn pause() {
-  controls.release_all()
   if @phase == :playing { @phase = :paused }
 }
 
@@ -93,7 +92,7 @@ pub fn resume() {
   if @phase == :paused { @phase = :playing }
 }
 
-// A key that's let go in another window is never reported, and nobody is watching the votes.
+// Nobody is watching the votes.
 task pause_when_away {
   loop {
     await Window.wait_for(["blur", "visibilitychange"])

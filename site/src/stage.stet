@@ -49,8 +49,6 @@ pub view Stage() {
     on.mount={await animate(element)}
     on.pointerdown={if event.button == 0 { controls.press_pointer(event.id, place_of(event)) }}
     on.pointermove={controls.move_pointer(event.id, place_of(event))}
-    on.pointerup={controls.release_pointer(event.id)}
-    on.pointercancel={controls.release_pointer(event.id)}
   ></canvas>
 }
 
