@@ -1,7 +1,9 @@
 // What a finger or the mouse presses. These are all in contest 5.
 import random
 import test_tabs { BoundingBox, BrowserTab, css, wait }
-import ./helpers { keep_game, open_contest, open_contest_on_touch_screen, untouched_game }
+import ./helpers {
+  keep_game, open_contest, open_contest_on_touch_screen, untouched_game, whereabouts,
+}
 
 with test_tabs
 
@@ -176,4 +178,30 @@ test "an early finger that's still down holds up neither the keyboard nor a late
   wait(1s)
   tab.fire_event("Play again", "click")
   expect tab.is_visible("Pause")
+}
+
+// The first finger steers to the left.
+fn steer_on_phone() -> BrowserTab {
+  tab = open_contest_on_touch_screen(390, 780)
+  tab.set_frame_rate(20)
+  tab.tap("Start the show")
+  tab.finger_down(css("canvas"), 50.0, 300.0)
+  tab
+}
+
+test "a second finger pauses the show, which stays paused as they lift in either order" {
+  set_time_limit(120s)
+  order = each([2, 1], [1, 2])
+  tab = steer_on_phone()
+  tab.finger_down("Pause", 15.0, 15.0, finger: 2)
+  for finger in order { tab.finger_up(finger: finger) }
+
+  wait(1s)
+  expect tab.is_focused("Resume")
+  tab.tap("Resume")
+  wait(1s)
+  expect not tab.is_visible("Resume") and whereabouts(tab) == "standing on Glitzerland"
+  tab.tap("Pause")
+  wait(1s)
+  expect tab.is_focused("Resume")
 }
