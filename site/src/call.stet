@@ -1,7 +1,7 @@
 // The caption under the stage, which shows who's on the air and what they've awarded.
 import ./controls
 import ./flag { Flag }
-import ./presses { longest_click_delay_ms }
+import ./presses { longest_click_delay }
 import ./rules/ballot { scale }
 import ./rules/clues
 import ./rules/contest { ballot_count }
@@ -50,7 +50,8 @@ view HopButton() {
     on.pointerup={@lifted_at = event.time_stamp}
     on.click={
       // A key's click has no count. An assistive tool's may have one, but no pointer has lifted.
-      follows_lift = @lifted_at is some(time) and event.time_stamp - time < longest_click_delay_ms
+      follows_lift =
+        @lifted_at is some(time) and event.time_stamp - time < F64(longest_click_delay.ms())
       if event.click_count == 0 or not follows_lift { controls.hop() }
     }
     // Enter would click at each repeat. Space has hopped already, and may click as it's let go.

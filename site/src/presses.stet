@@ -3,7 +3,7 @@ import browser
 import ./session
 
 // A pointer's click comes within this long of its being lifted.
-pub const longest_click_delay_ms = 400.0
+pub const longest_click_delay = 400ms
 
 // The results appear under fingers that are still playing, so at first they take no presses.
 const settling_time = 1s
@@ -12,10 +12,6 @@ pub var has_settled = false
 
 // These are the pointers that are down, and have been since before the results had settled.
 var early_pointers = Set<Int>()
-
-// A click or a mousedown belongs to the pointer that last went down or up. If that one was early,
-// this is when it did.
-var early_at: F64? = none
 
 task settle {
   restart on session.phase
@@ -39,22 +35,30 @@ pub fn watch_presses() {
 fn note_down(event: browser.PointerEvent) {
   if @has_settled {
     _ = @early_pointers.swap_remove(event.pointer_id)
-    @early_at = none
+    shield_results.stop()
   } else {
     _ = @early_pointers.add(event.pointer_id)
-    @early_at = event.time_stamp
+    shield_results()
   }
 }
 
 fn note_up(event: browser.PointerEvent) {
   was_early = @early_pointers.swap_remove(event.pointer_id)
-  @early_at = if was_early { event.time_stamp } else { none }
+  if was_early { shield_results() } else { shield_results.stop() }
+}
+
+// A click or a mousedown belongs to the pointer that has just gone down or up. This runs while that
+// one is early. An assistive tool's click may come later, with no pointer at all.
+action shield_results() {
+  restart if running
+
+  await sleep(longest_click_delay)
 }
 
 // A tap clicks whatever is there as it lifts, so it may have gone down on something else.
 fn drop_if_early(event: MouseEvent) {
-  is_early = @early_at is some(time) and event.time_stamp - time < longest_click_delay_ms
-  if is_early and event.target_element?.closest(".finished :is(.caption, .panel)") is not none {
+  is_in_results = event.target_element?.closest(".finished :is(.caption, .panel)") is not none
+  if is_in_results and shield_results.running {
     event.prevent_default()
     event.stop_propagation()
   }
