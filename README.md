@@ -28,6 +28,7 @@ It's written in Stet, and needs Node 22.15 or later. Stet's pages are experiment
 - A reload keeps the bests, their runs and the switches, so a show that's under way, or a closing chart and its replays, is lost. Start over and Leave don't ask first.
 - The results appear as the show ends, but a finger or mouse that goes down during the show, or in the first second after it, presses nothing in them, whenever it's lifted. That includes the slider. The keyboard, Sound and any notice work at once.
 - One press of Hop is one hop. A finger or a mouse hops as it goes down. Enter on the button hops too, and so does an assistive tool's click.
+- In a show or a pause, every other button and switch answers a finger as it lifts, even if another finger is down.
 - Of two held keys, or two fingers on the stage, the newer steers, and the older takes over when that's let go.
 - A steering key that's down as the show resumes or starts steers at once, whenever it went down. So does a finger or mouse that has stayed on the stage through a pause. A hop key that's pressed in a pause makes no hop.
 - Leaving the window pauses the show and lets go of everything. A key that's still down afterward counts from its next repeat.
@@ -104,6 +105,7 @@ These are only tested.
 - With less motion preferred, nothing on the stage moves by itself before or after the show.
 - One press of Hop is one hop, by finger, mouse, Enter, Space or a bare click, each after any other. No real assistive tool has been tried.
 - An early press does nothing to any control of the results that's in view, by finger or mouse, in three windows.
+- Each control of a show and of a pause answers a finger that has company as it does a lone one, in each order of landing and lifting. Touch has only been emulated.
 - A show of random keys, with some seventy pauses that end in six ways, saves the same run as those keys give with no pause.
 - The keys, the pointer, touch, pausing, saving and sharing, and that a rehearsal sets no record.
 

@@ -13,6 +13,11 @@ pub var has_settled = false
 // These are the pointers that are down, and have been since before the results had settled.
 var early_pointers = Set<Int>()
 
+// The control is the one that the finger went down on.
+data Finger { id: Int, control: HTMLElement?, has_had_company: Bool = false }
+
+var fingers: List<Finger> = []
+
 task settle {
   restart on session.phase
 
@@ -33,6 +38,7 @@ pub fn watch_presses() {
 }
 
 fn note_down(event: browser.PointerEvent) {
+  if event.pointer_type == "touch" { add_finger(event) }
   if @has_settled {
     _ = @early_pointers.swap_remove(event.pointer_id)
     shield_results.stop()
@@ -43,6 +49,7 @@ fn note_down(event: browser.PointerEvent) {
 }
 
 fn note_up(event: browser.PointerEvent) {
+  remove_finger(event)
   was_early = @early_pointers.swap_remove(event.pointer_id)
   if was_early { shield_results() } else { shield_results.stop() }
 }
@@ -62,4 +69,34 @@ fn drop_if_early(event: MouseEvent) {
     event.prevent_default()
     event.stop_propagation()
   }
+}
+
+fn add_finger(event: browser.PointerEvent) {
+  // The first finger is alone, even if another's lift was never reported.
+  if event.is_primary { @fingers = [] }
+  @fingers.push(Finger { id: event.pointer_id, control: control_around(event.target_element) })
+  if @fingers.size > 1 {
+    for edit finger in @fingers { finger.has_had_company = true }
+  }
+}
+
+// A browser makes no click for a finger that has shared the screen, as it must with one that
+// steers.
+fn remove_finger(event: browser.PointerEvent) {
+  finger = @fingers.remove(@fingers.find_where(it => it.id == event.pointer_id) else return)
+  control = finger.control else return
+  is_tap = event.type == "pointerup"
+    and control.contains(document.element_from_point(event.client_x, event.client_y))
+  if is_tap and finger.has_had_company and session.phase is :playing | :paused { click(control) }
+}
+
+// Hop needs no click, since it answers a finger as that goes down.
+fn control_around(element: browser.Element?) -> HTMLElement? {
+  (try element?.closest("button:not(.hop), label")).as<HTMLElement>()
+}
+
+action click(control: HTMLElement) {
+  overlap if running
+
+  await control.click()
 }
