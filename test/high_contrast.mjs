@@ -68,8 +68,8 @@ function takeOverFrames() {
 }
 
 // Gives the contrast of what's drawn in each control, and in each tenth of a slider, with the
-// commonest color there. It leaves out the edges, since a border alone doesn't say what a button is.
-async function measure(png, selector) {
+// commonest color there. A button's edges are left out, since a border doesn't say what it's for.
+async function measure(png) {
   const bytes = Uint8Array.from(atob(png), letter => letter.charCodeAt(0));
   const picture = await createImageBitmap(new Blob([bytes]));
   const pen = new OffscreenCanvas(picture.width, picture.height).getContext("2d");
@@ -87,21 +87,23 @@ async function measure(png, selector) {
     return pixels.map(it => Math.max(it / ground, ground / it)).sort((a, b) => b - a)[8];
   };
 
-  return [...document.querySelectorAll(selector)].flatMap(control => {
+  return [...document.querySelectorAll("button, input")].flatMap(control => {
     const { x, y, width, height } = control.getBoundingClientRect();
     if (!control.contains(document.elementFromPoint(x + width / 2, y + height / 2))) return [];
     const parts = control.type === "range" ? 10 : 1;
+    const edge = control.matches("button") ? 4 : 0, step = (width - 2 * edge) / parts;
     const pixels = Array.from({ length: parts }, (_, i) =>
-      lights(x + 3 + (i * (width - 6)) / parts, y + 3, (width - 6) / parts, height - 6));
+      lights(x + edge + i * step, y + edge, step, height - 2 * edge));
     const name = control.ariaLabel ?? (control.labels[0] ?? control).textContent;
     return [{ name, contrast: Math.min(...pixels.map(contrast)), look: pixels.join() }];
   });
 }
 
+const sound = "[aria-label=Sound]";
 const faults = [];
 
-// Checks the controls that match, of which `names` must be some. It gives them by scheme and name.
-async function check(screen, names, selector) {
+// Checks every control that's in view, which must include `names`. It gives them by scheme and name.
+async function check(screen, names) {
   const seen = {};
   for (const scheme of ["light", "dark"]) {
     const features = [
@@ -112,7 +114,7 @@ async function check(screen, names, selector) {
     await sleep(400);
     const { data } = await send("Page.captureScreenshot");
     fs.writeFileSync(`tmp/screenshots/${screen.replaceAll(" ", "-")}-${scheme}.png`, data, "base64");
-    const controls = await inPage(measure, data, selector);
+    const controls = await inPage(measure, data);
     seen[scheme] = Object.fromEntries(controls.map(control => [control.name, control]));
     for (const name of names.filter(name => !seen[scheme][name])) {
       faults.push(`${screen}, ${scheme}: ${name} isn't there`);
@@ -124,10 +126,10 @@ async function check(screen, names, selector) {
   return seen;
 }
 
-async function checkSwitch(screen, name, names, selector, control) {
-  const on = await check(`${screen} with ${name} on`, names, selector);
+async function checkSwitch(screen, name, names, control) {
+  const on = await check(`${screen} with ${name} on`, [name, ...names]);
   await click(control);
-  const off = await check(`${screen} with ${name} off`, names, selector);
+  const off = await check(`${screen} with ${name} off`, [name, ...names]);
   await click(control);
   for (const scheme in on) {
     if (on[scheme][name]?.look === off[scheme][name]?.look) {
@@ -148,14 +150,31 @@ try {
   ({ sessionId } = await send("Target.attachToTarget", { targetId, flatten: true }));
   await send("Page.enable");
   await send("Page.addScriptToEvaluateOnNewDocument", { source: `(${takeOverFrames})()` });
-  const size = { width: 1280, height: 800, deviceScaleFactor: 1, mobile: false };
+  const size = { width: 1280, height: 1000, deviceScaleFactor: 1, mobile: false };
   await send("Emulation.setDeviceMetricsOverride", size);
+  await send("Emulation.setTouchEmulationEnabled", { enabled: true });
   await send("Page.navigate", { url: `http://127.0.0.1:${server.address().port}/?contest=5` });
 
+  await waitFor(".start-bar");
+  await checkSwitch("opening", "Sound", ["Start the show", "New contest"], sound);
   await click(".start-bar .primary");
-  await checkSwitch("show", "Sound", ["Pause", "Sound"], "header button", "[aria-label=Sound]");
+  await checkSwitch("show", "Sound", ["Pause", "Hop"], sound);
   await finishShow();
-  await check("results", ["Retrace your journey"], "#retrace");
+  await checkSwitch("results", "Sound", ["Play again", "Retrace your journey"], sound);
+  await click(".calls button");
+  await check("replay", ["Whole show", "Retrace your journey", "1 Discovia's jury"]);
+
+  // Now there's a ghost to switch, and the next save fails.
+  await click(".actions .primary");
+  await click("[aria-label=Pause]");
+  await checkSwitch("pause", "Ghost", ["Resume", "Start over", "Leave"], "[role=switch]");
+  await click("dialog .primary");
+  await inPage(() => {
+    localStorage.clear();
+    Storage.prototype.setItem = () => { throw new DOMException("", "QuotaExceededError"); };
+  });
+  await finishShow();
+  await check("notice", ["OK", "Dismiss"]);
 } finally {
   chromium.kill();
   await exited;
