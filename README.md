@@ -24,6 +24,7 @@ It's written in Stet, and needs Node 22.15 or later. Stet's pages are experiment
 - A runaway leader may put some bouquets out of reach, even of a timed hop. By height alone, that's no more than one a contest on average, and ten at worst, over the first 5,000.
 - A tie for first has one winner, the country that got there first, which alone has the crown and first place. A sentence under the heading names all who share the top total. A tie lower down gets none.
 - The closing chart unrolls for eight seconds. Someone who prefers less motion gets the whole journey at once, with the slider at its end, on an axis that keeps still. The rehearsal stands still for them too.
+- In a light or dark high-contrast theme, every control takes the theme's colors. Sound has a heavy border while it's on, and so has the call that's being replayed.
 - A contest's number is its seed, so `?contest=7` has the same votes and bouquets for everyone. Without a number you get the contest of the day, by UTC. The browser keeps your best for each.
 - A reload keeps the bests, their runs and the switches, so a show that's under way, or a closing chart and its replays, is lost. Start over and Leave don't ask first.
 - The results appear as the show ends, but a finger or mouse that goes down during the show, or in the first second after it, presses nothing in them, whenever it's lifted. That includes the slider. The keyboard, Sound and any notice work at once.
@@ -102,6 +103,7 @@ These are only tested.
 - Three recorded games still give the same votes, catches and journey, and the same keys give the same figures on a small screen.
 - What the page shows. Tests in Chromium play whole shows of contest 7, and read the bars, the clues, the bouquets and the mascot from the canvas's pixels. One looks for each step of a winding journey on the closing chart, and another reads every total that's written on the canvas, frame by frame. A third plays contest 21, and compares its closing chart with and without the journey at each footprint.
 - Nothing in the header, the caption or the account is cut off, in a range of windows from 320 by 320 up, and what's beneath a bar keeps to its own place.
+- In Chromium's light and dark forced colors, each control that's in view on six screens has a contrast of at least 4.5, and Sound and Ghost look different on and off. That's test/high_contrast.mjs, which `stet test --scripts` runs.
 - With less motion preferred, nothing on the stage moves by itself before or after the show.
 - One press of Hop is one hop, by finger, mouse, Enter, Space or a bare click, each after any other. No real assistive tool has been tried.
 - An early press does nothing to any control of the results that's in view, by finger or mouse, in three windows.

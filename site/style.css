@@ -164,3 +164,15 @@ dialog .row { margin-block: 1rem }
 @media (height < 30rem) and (width >= 40rem) {
   .studio { --caption-height: 4.25rem }
 }
+
+/* The look takes a pressed or chosen button out of a high-contrast theme, which would leave it with
+   this page's pale colors. Here it keeps the theme's, and has a heavy border. */
+@media (forced-colors: active) {
+  .studio button { forced-color-adjust: auto }
+
+  .studio button:is([aria-pressed="true"], [aria-current="true"]) {
+    border: 3px solid;
+    color: ButtonText;
+    background: ButtonFace;
+  }
+}

@@ -66,6 +66,12 @@
   background: var(--chalk);
 }
 
+/* A high-contrast theme draws no gradients. */
+@media (forced-colors: active) {
+  .retrace input::-webkit-slider-runnable-track { background: CanvasText }
+  .retrace input::-moz-range-track { background: CanvasText }
+}
+
 @media (width < 40rem) {
   .retrace p { flex-basis: 100%; font-size: 0.8rem }
 }
