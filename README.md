@@ -27,7 +27,7 @@ It's written in Stet, and needs Node 22.15 or later. Stet's pages are experiment
 - In a light or dark high-contrast theme, every control takes the theme's colors. Sound has a heavy border while it's on, and so has the call that's being replayed.
 - A contest's number is its seed, so `?contest=7` has the same votes and bouquets for everyone. Without a number you get the contest of the day, by UTC. The browser keeps your best for each.
 - A reload keeps the bests, their runs and the switches, so a show that's under way, or a closing chart and its replays, is lost. Start over and Leave don't ask first.
-- The results appear as the show ends, but a finger or mouse that goes down during the show, or in the first second after it, presses nothing in them, whenever it's lifted. That includes the slider. The keyboard, Sound and any notice work at once.
+- The results appear as the show ends, but a finger or mouse that goes down during the show, or in the first second after it, presses nothing in them, whenever it's lifted. That includes the slider and a notice that comes with them. The keyboard and Sound work at once.
 - One press of Hop is one hop. A finger or a mouse hops as it goes down. Enter on the button hops too, and so does an assistive tool's click.
 - In a show or a pause, every other button and switch answers a finger as it lifts, even if another finger is down.
 - Of two held keys, or two fingers on the stage, the newer steers, and the older takes over when that's let go.

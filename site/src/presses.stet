@@ -64,7 +64,8 @@ action shield_results() {
 
 // A tap clicks whatever is there as it lifts, so it may have gone down on something else.
 fn drop_if_early(event: MouseEvent) {
-  is_in_results = event.target_element?.closest(".finished :is(.caption, .panel)") is not none
+  is_in_results =
+    event.target_element?.closest(".finished :is(.caption, .panel, .toasts)") is not none
   if is_in_results and shield_results.running {
     event.prevent_default()
     event.stop_propagation()

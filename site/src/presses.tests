@@ -290,3 +290,19 @@ test "a steering finger may move during the tap on Pause, and presses nothing th
   wait(1s)
   expect tab.is_focused("Resume")
 }
+
+// On a phone, the notice comes up where Hop was.
+test "an early tap doesn't dismiss the notice of a best that couldn't be saved" {
+  set_time_limit(300s)
+  tab = open_contest_on_touch_screen(412, 780)
+  tab.set_storage_full(true)
+  play_to_end(tab, "Start the show")
+  wait(500ms)
+  for button in ["OK", "Dismiss"] { tab.tap(button) }
+
+  wait(1s)
+  expect tab.is_visible("Dismiss")
+  tab.tap("OK")
+  wait(1s)
+  expect not tab.is_visible("Dismiss")
+}
