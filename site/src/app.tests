@@ -1,5 +1,7 @@
 import test_tabs { BoundingBox, BrowserTab, css, open_blank_tab, open_tab, role, wait }
-import ./helpers { calls_with, is_inside, keep_game, pace, played, standings, start_show }
+import ./helpers {
+  calls_with, is_inside, keep_game, open_contest, pace, play_show, played, standings, start_show,
+}
 import ./rules/autopilot { autopilot }
 
 with test_tabs
@@ -61,6 +63,18 @@ test "only a fresh press of P or Escape, with no command key, begins or ends a p
   for _ in 0..4 {
     expect tab.is_visible(role(:dialog)) == ends_paused
     tab.key_repeat(key)
+  }
+}
+
+test "P and Escape open no pause on the opening screen, or in the results" {
+  set_time_limit(180s)
+  tab = open_contest()
+  for button in ["Start the show", "Play again"] {
+    if button == "Play again" { play_show(tab, "Start the show") }
+    for key in ["p", "escape"] {
+      tab.press(key)
+      expect not tab.is_visible(role(:dialog)) and tab.is_visible(button)
+    }
   }
 }
 

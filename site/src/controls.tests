@@ -1,6 +1,6 @@
 import random { Rng }
 import test_tabs { BrowserTab, css, open_blank_tab, wait }
-import ./helpers { hold_key, saved_runs, start_show, whereabouts }
+import ./helpers { hold_key, saved_runs, standings, start_show, whereabouts }
 import ./rules/countries { Country }
 import ./rules/game { Game }
 
@@ -53,6 +53,42 @@ test "Douze runs to a pointer that's held, and not to one that only hovers" {
   tab.point_at(css("canvas"), 665.0, 300.0)
   wait(1s)
   expect whereabouts(tab) == "standing on Balladia"
+}
+
+fn hold_mouse_at_right(tab: BrowserTab) {
+  tab.point_at(css("canvas"), 900.0, 300.0)
+  tab.pointer_down()
+}
+
+test "a key outranks the mouse, whichever went down first" {
+  set_time_limit(120s)
+  (presses, country) =
+    each(("mouse", "Kazoostan"), ("mouse left", "Fjordania"), ("left mouse", "Fjordania"))
+  tab = start_show(contest: 5)
+  for press in presses.words() {
+    if press == "mouse" { hold_mouse_at_right(tab) } else { tab.key_down(press) }
+  }
+
+  wait(1500ms)
+  expect whereabouts(tab) == "standing on {country}"
+}
+
+test "the mouse takes over when the key is let go" {
+  set_time_limit(120s)
+  tab = start_show(contest: 5)
+  hold_mouse_at_right(tab)
+  hold_key(tab, "left", 1s)
+  wait(4s)
+  expect whereabouts(tab) == "standing on Discovia" and standings(tab).ends_with("Discovia 0")
+}
+
+test "a key steers with Shift held, but not with Ctrl" {
+  set_time_limit(120s)
+  (modifier, key, country) = each(("shift", "a", "Fjordania"), ("ctrl", "left", "Glitzerland"))
+  tab = start_show(contest: 5)
+  tab.key_down(modifier)
+  hold_key(tab, key, 1500ms)
+  expect whereabouts(tab) == "standing on {country}"
 }
 
 test "when a second finger is lifted, Douze runs to the one that's still held" {

@@ -1,6 +1,8 @@
 // Which shows are kept to be raced. A show has a pace just when it has a rival.
+import codec
 import json
 import random
+import sha256 { sha256 }
 import test_tabs { BrowserTab, css, wait }
 import ./helpers {
   hold_key, keep_game, played, open_contest, open_with_rival, pace, play_show, saved_runs,
@@ -41,6 +43,28 @@ test "a first show has no pace, and is kept through a reload and a worse show" {
   wait(110s)
   expect tab.is_visible("Your best here is 3.")
   expect kept == saved_runs(untouched_game()) and tab.stored(:local, "runs") == kept
+}
+
+// This is the SHA-256 of the runs that the page of 2027-01-09 saved for an untouched show.
+const untouched_digest = "a4ab237ce3669e928c5210e4297fcc651345f293e78784bebbfcaa34eacbd169"
+
+test "an untouched show saves what it always has, and a page that's opened with that races it" {
+  set_time_limit(300s)
+  first = open_contest()
+  play_show(first, "Start the show")
+  expect first.texts(css(".verdict")) == ["Stagehand You caught 3 of 96 bouquets."]
+  expect first.is_visible("Discovia wins contest no. 5")
+  expect first.texts(css(".standings tbody td:last-child"))[0] == "89"
+  (records, runs) = (first.stored(:local, "records"), first.stored(:local, "runs"))
+  expect records == `{"bests":[[5,3]]}` and codec.hex(sha256(runs else "")) == untouched_digest
+  first.close()
+
+  tab = open_contest(browser: "another")
+  tab.store(:local, "records", records)
+  tab.store(:local, "runs", runs)
+  expect tab.is_visible("Your best here is 3 bouquets.") and tab.is_checked("Ghost")
+  tab.click("Start the show")
+  always(() => pace(tab) == "level", () => wait(191750ms))
 }
 
 test "a best from before there were runs stays, and gets one when it's equaled" {
@@ -146,12 +170,12 @@ fn has_notice(tab: BrowserTab) -> Bool {
   tab.is_visible("Your changes couldn't be saved on this device.")
 }
 
-fn fail_to_save() -> BrowserTab {
+fn fail_to_save(answer: Str = "Dismiss") -> BrowserTab {
   tab = open_contest()
   tab.set_storage_full(true)
   play_show(tab, "Start the show")
   expect has_notice(tab)
-  tab.click("Dismiss")
+  tab.click(answer)
   wait(1s)
   expect not has_notice(tab)
   tab
@@ -177,6 +201,25 @@ test "a second show that can't be saved brings the notice back" {
   tab = fail_to_save()
   play_show(tab, "Play again")
   expect has_notice(tab)
+}
+
+test "a best that couldn't be saved counts in its tab, and is saved later without its run" {
+  set_time_limit(10m)
+  tab = fail_to_save(answer: "OK")
+  tab.click("Play again")
+  expect pace(tab) is none
+  hold_key(tab, "left", 193s)
+  expect tab.texts(css(".verdict"))
+    == ["Nul points You caught 0 of 96 bouquets. Your best here is 3."]
+  expect has_notice(tab)
+  for button in ["Play again", "Pause", "Leave"] { tab.click(button) }
+
+  expect tab.is_visible("Your best here is 3 bouquets.") and not tab.is_visible("Ghost")
+  tab.set_storage_full(false)
+  play_show(tab, "Start the show", holding: "left")
+  expect not has_notice(tab)
+  tab.reload()
+  expect tab.is_visible("Your best here is 3 bouquets.") and not tab.is_visible("Ghost")
 }
 
 type Room = nothing | only_bests | plenty

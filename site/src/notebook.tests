@@ -28,3 +28,8 @@ test "the map follows the voter, and draws only the awards that have landed" {
   expect tab.is_visible("Fjordania borders Marzipania and San Tremolo.")
   expect tab.texts(css(".capital.voter")) == ["FJO"] and tab.count(css(".route")) == 0
 }
+
+test "the map lists all four of Discovia's neighbors" {
+  tab = start_show(contest: 5)
+  expect tab.is_visible("Discovia borders Upper Yodel, Glitzerland, Balladia and Kazoostan.")
+}

@@ -57,6 +57,19 @@ test "late taps where Hop was leave the results, and a later one opens a new con
   expect tab.is_visible("Start the show") and tab.address() != "/?contest=5"
 }
 
+test "an early tap works on Sound alone, and Play again takes one just after the second" {
+  set_time_limit(300s)
+  tab = open_contest_on_touch_screen(412, 780)
+  play_to_end(tab, "Start the show")
+  wait(250ms)
+  for button in ["Sound", "Play again", "New contest"] { tab.tap(button) }
+
+  expect tab.attribute("Sound", "aria-pressed") == "false" and has_results(tab)
+  wait(900ms)
+  tab.tap("Play again")
+  expect tab.is_visible("Pause")
+}
+
 test "late presses where the stage was leave the results, even one that lifts after the second" {
   set_time_limit(300s)
   pointer = each(Pointer.finger, Pointer.mouse)

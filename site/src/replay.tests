@@ -1,8 +1,8 @@
 // Replays of a call, which are all of contest 5.
 import test_tabs { BrowserTab, becomes_true, css, wait }
 import ./helpers {
-  account_rows, color_on_chart, ghost_whereabouts, hex, open_contest, open_with_rival, picture,
-  play_show, standings, whereabouts,
+  account_rows, color_on_chart, ghost_whereabouts, hex, open_contest, open_with_rival, pace,
+  picture, play_show, standings, whereabouts,
 }
 import ./paint/brush { gold }
 import ./rules/bouquets { hang_bouquets }
@@ -95,6 +95,26 @@ test "a call plays once at the show's speed, from a key or a click anywhere on i
   tab.click("New contest")
   wait(250ms)
   expect not standings(tab).starts_with("A bar chart: Marzipania 33, Discovia 33")
+}
+
+test "the slider stops a replay, its row starts it afresh, and none of it reaches the next show" {
+  set_time_limit(300s)
+  tab = open_contest()
+  play_show(tab, "Start the show")
+  tab.click(seventh_call)
+  wait(3s)
+  slide_to(tab, 5s)
+  wait(3s)
+  expect caption(tab) == "Call 7, Fjordania's jury: 5.0 s"
+  tab.click(seventh_call)
+  expect caption(tab) == "Call 7, Fjordania's jury: 0.0 s"
+  wait(2s)
+  expect caption(tab) == "Call 7, Fjordania's jury: 2.0 s"
+  tab.click("Play again")
+  wait(1500ms)
+  expect standings(tab).split(',').list().count(bar => bar.ends_with(" 0")) == 8
+  expect whereabouts(tab) == "standing on Glitzerland" and pace(tab) == "level"
+  expect ghost_whereabouts(tab) == "standing on Glitzerland"
 }
 
 // This is how many of 40 points, from 30 to 50 up one column of the first call, have that color.

@@ -45,6 +45,11 @@ test "a tie for first has one winner and one crown, and a sentence says why" {
       "1 Fjordania 82, 2 Balladia 82",
     ),
     (
+      482,
+      "Marzipania wins contest no. 482 Marzipania, Fjordania and Balladia tied on 78 points. Marzipania got there first.",
+      "1 Marzipania 78, 2 Fjordania 78, 3 Balladia 78",
+    ),
+    (
       788,
       "Marzipania wins contest no. 788 Marzipania, San Tremolo, Discovia and Kazoostan tied on 74 points. Marzipania got there first.",
       "1 Marzipania 74, 2 San Tremolo 74, 3 Discovia 74, 4 Kazoostan 74",
