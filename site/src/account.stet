@@ -1,6 +1,7 @@
 // The table of how each call went, which is shown after the show and in a pause.
 import fields
 import extra/data_table
+import ./race
 import ./rules/account { Entry, account }
 import ./rules/timetable { Call }
 import ./session
@@ -13,7 +14,7 @@ pub view Account() {
   <section class="account">
     <h2>"Call by call"</h2>
     <p class="muted">"Choose a call to watch it again."</p>
-    <Calls entries={account(session.game, session.rival)} can_choose/>
+    <Calls entries={account(session.game, race.rival)} can_choose/>
   </section>
 }
 
@@ -21,7 +22,7 @@ pub view Account() {
 pub view AccountSoFar() {
   <section class="account so-far">
     <h3>"Call by call"</h3>
-    <Calls entries={account(session.game, session.ghost)} can_choose={false}/>
+    <Calls entries={account(session.game, race.ghost)} can_choose={false}/>
   </section>
 }
 

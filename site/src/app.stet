@@ -5,10 +5,10 @@ import widgets/toasts
 import ./account { AccountSoFar }
 import ./call { Call }
 import ./controls
-import ./ghost_switch { GhostSwitch }
 import ./notebook { Notebook }
 import ./paint/brush { CanvasLettering, Lettering }
 import ./presses
+import ./race { GhostSwitch }
 import ./results { Results, Retrace }
 import ./session
 import ./sound { SoundButton }
@@ -79,7 +79,7 @@ view Header() {
         <p class="score">
           <Icon name={icons.flower_2}/>{session.game.score().with_noun("bouquet", "bouquets")}
         </p>
-        if session.pace is some(lead) { <Pace lead={lead}/> }
+        if race.pace is some(lead) { <Pace lead={lead}/> }
       </div>
       <button class="icon ghost" aria-label="Pause" on.click={session.pause()}>
         <Icon name={icons.pause}/>
@@ -104,7 +104,7 @@ view PauseDialog() {
       <button class="primary" autofocus on.click={session.resume()}>"Resume"</button>
       <button on.click={session.start()}>"Start over"</button>
       <button on.click={session.rehearse()}>"Leave"</button>
-      if session.rival is not none { <GhostSwitch/> }
+      if race.rival is not none { <GhostSwitch/> }
     </div>
     <AccountSoFar/>
   </dialog.Dialog>

@@ -8,7 +8,7 @@ with test_tabs
 
 const slider = "Retrace your journey"
 
-fn keeps_still(tab: BrowserTab) -> Bool {
+fn stays_the_same(tab: BrowserTab) -> Bool {
   at_first = picture(tab)
   wait(2s)
   picture(tab) == at_first
@@ -26,7 +26,7 @@ test "with less motion, the closing chart has the whole journey at once, and its
   wait_for_closing_chart(tab)
   expect tab.value(slider) == "23040"
   first_frame = picture(tab)
-  expect keeps_still(tab)
+  expect stays_the_same(tab)
   tab.type(slider, "11520")
   wait(250ms)
   expect tab.has_text(css(".retrace"), "Call 9,") and picture(tab) != first_frame
@@ -40,7 +40,7 @@ test "for everyone else, the journey unrolls for eight seconds" {
   tab = start_show(frame_rate: 4, contest: 21)
   wait(191s)
   wait_for_closing_chart(tab)
-  expect tab.value(slider) == "0" and not keeps_still(tab)
+  expect tab.value(slider) == "0" and not stays_the_same(tab)
   wait(2s)
   expect tab.value(slider) == "11520"
   wait(4s)
@@ -67,18 +67,20 @@ test "with less motion, nothing on the stage moves by itself, except during the 
   // She rides the leader, so her highest throw comes late and is far above the bars.
   hold_key(tab, "left", 191s)
   wait_for_closing_chart(tab)
-  if not keeps_still(tab) { restless.push("the closing chart") }
+  if not stays_the_same(tab) { restless.push("the closing chart") }
   top = top_of_winner(tab)
   for tick in ["0", "21432", "11520"] {
     tab.type(slider, tick)
     wait(250ms)
-    if not keeps_still(tab) or top_of_winner(tab) != top { restless.push("the slider at {tick}") }
+    if not stays_the_same(tab) or top_of_winner(tab) != top {
+      restless.push("the slider at {tick}")
+    }
   }
 
   for buttons in ["Play again,Pause,Leave", "New contest"] {
     for button in buttons.split(',') { tab.click(button) }
     wait(250ms)
-    if not keeps_still(tab) { restless.push(buttons) }
+    if not stays_the_same(tab) { restless.push(buttons) }
   }
 
   expect top is not none and restless == []
@@ -90,5 +92,5 @@ test "asking for less motion ends an unrolling that has begun" {
   wait(194s)
   tab.set_reduced_motion(true)
   wait(500ms)
-  expect tab.value(slider) == "23040" and keeps_still(tab)
+  expect tab.value(slider) == "23040" and stays_the_same(tab)
 }

@@ -1,7 +1,8 @@
 // The state of the page: which contest is on, and how far its game has got.
 import router
-import storage
+import ./calm { keeps_still }
 import ./controls
+import ./race
 import ./rules/autopilot { autopilot }
 import ./rules/calendar { rehearsal_seed, seed_of_day }
 import ./rules/contest { Seed, max_seed }
@@ -21,16 +22,6 @@ pub var phase = Phase.rehearsing
 pub var game = rehearsal(@seed)
 
 pub live best = saving.records.best(@seed)
-
-// This is the run that was kept when the show started, whatever has been kept since.
-pub var rival: Run? = none
-
-pub live has_kept_run = saving.rival(@seed) is not none
-
-live ghost_switch = storage.slot("ghost", true)
-pub live is_ghost_on = @ghost_switch.value
-pub live ghost = if @is_ghost_on { @rival } else { none }
-pub live pace = @ghost.map(run => run.pace_of(@game))
 
 // This is what the player had to beat in the game that has just ended.
 pub var earlier_best: Int? = none
@@ -67,26 +58,23 @@ pub fn choose_new_contest() {
 
 pub fn rehearse() {
   @game = rehearsal(@seed)
-  @rival = none
+  race.drop_rival()
   @replay = none
   @phase = :rehearsing
 }
 
 pub fn start() {
   controls.forget_hop()
-  saving.read_again()
   @game = Game(@seed)
   @tape = Tape()
   @replay = none
-  @rival = saving.rival(@seed)
+  race.choose_rival()
   @phase = :playing
 }
 
 pub fn pause() {
   if @phase == :playing { @phase = :paused }
 }
-
-pub fn switch_ghost(is_on: Bool) { @ghost_switch.set(is_on) }
 
 pub fn resume() {
   if @phase == :paused { @phase = :playing }
@@ -137,11 +125,9 @@ action unroll_journey() {
 }
 
 fn unrolled(elapsed_ms: F64) -> Tick {
-  if wants_calm() { return show_ticks }
+  if keeps_still(:scene) { return show_ticks }
   (elapsed_ms / unrolling_ms * F64(show_ticks)).to_int_clamped(0, show_ticks)
 }
-
-pub fn wants_calm() -> Bool { Window.matches_media("(prefers-reduced-motion: reduce)") }
 
 pub fn trace_to(tick: Tick) {
   unroll_journey.stop()
@@ -152,7 +138,7 @@ pub fn trace_to(tick: Tick) {
 pub fn replay_call(call: Call) {
   unroll_journey.stop()
   @replay = Replay(@tape, call)
-  @is_replay_running = not wants_calm()
+  @is_replay_running = not keeps_still(:scene)
 }
 
 // The end of the twelve seconds is shown as the call's last tick, and not as the next one's first.

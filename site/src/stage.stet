@@ -1,11 +1,13 @@
 // The canvas, and the loop that plays and paints each frame.
 import browser
+import ./calm { keeps_still }
 import ./controls
 import ./paint/brush { Pen }
 import ./paint/chart { Chart }
 import ./paint/closing { closing_ceiling, paint_closing }
 import ./paint/scene { live_ceiling, paint_live, with_room_for_play, with_room_for_replay }
 import ./paint/sparkles { Sparkles }
+import ./race
 import ./rules/game { Game }
 import ./rules/mascot { Mascot }
 import ./rules/run { Run }
@@ -24,8 +26,8 @@ var ceiling = live_ceiling(session.game)
 var sparkles = Sparkles()
 
 live description = match session.replay {
-  some(replay) => describe(replay.game, session.ghost)
-  none => describe(session.game, if session.phase == :finished { none } else { session.ghost })
+  some(replay) => describe(replay.game, race.ghost)
+  none => describe(session.game, if session.phase == :finished { none } else { race.ghost })
 }
 
 fn describe(game: Game, ghost: read Run?) -> Text {
@@ -81,17 +83,12 @@ pub fn repaint(canvas: HTMLCanvasElement) {
 }
 
 fn play(seconds: F64) {
-  if keeps_still() { return }
+  if keeps_still(:scene) { return }
   @sparkles.advance(seconds)
   for cue in session.play(seconds) {
     @sparkles.celebrate(cue, session.game)
     sound.play(tune_for(cue, session.game.score()))
   }
-}
-
-// For someone who prefers less motion, only the show itself moves.
-fn keeps_still() -> Bool {
-  session.phase is :rehearsing | :finished and session.wants_calm()
 }
 
 fn zoom(seconds: F64) {
@@ -101,7 +98,7 @@ fn zoom(seconds: F64) {
     live_ceiling(session.game)
   }
 
-  if keeps_still() {
+  if keeps_still(:scene) {
     @ceiling = wanted
   } else {
     @ceiling += (wanted - @ceiling) * (1.0 - (-zoom_rate * seconds).exp())
@@ -113,7 +110,7 @@ fn zoom(seconds: F64) {
 fn keep_in_view(chart: Chart) -> Chart {
   roomy = if session.phase == :finished {
     // An axis that keeps still has room for the whole journey, wherever the slider is.
-    shown = if keeps_still() { show_ticks } else { session.traced }
+    shown = if keeps_still(:scene) { show_ticks } else { session.traced }
     chart.with_room_at(session.game.journey.until(shown).peak())
   } else {
     with_room_for_play(chart, session.game)
@@ -125,15 +122,15 @@ fn keep_in_view(chart: Chart) -> Chart {
 
 fn paint(pen: Pen, chart: Chart) {
   if session.replay is some(replay) {
-    seconds = if session.wants_calm() { 0.0 } else { timetable.seconds(replay.game.show.tick) }
+    seconds = if keeps_still(:decoration) { 0.0 } else { timetable.seconds(replay.game.show.tick) }
     roomy = with_room_for_replay(chart, replay.ending)
-    paint_live(pen, roomy, replay.game, session.ghost, seconds, has_trails: true)
+    paint_live(pen, roomy, replay.game, race.ghost, seconds, has_trails: true)
   } else if session.phase == :finished {
     paint_closing(pen, chart, session.game, session.traced)
-  } else if session.wants_calm() {
-    paint_live(pen, chart, session.game, session.ghost, 0.0)
+  } else if keeps_still(:decoration) {
+    paint_live(pen, chart, session.game, race.ghost, 0.0)
   } else {
-    paint_live(pen, chart, session.game, session.ghost, timetable.seconds(session.game.show.tick))
+    paint_live(pen, chart, session.game, race.ghost, timetable.seconds(session.game.show.tick))
     @sparkles.paint(pen, chart)
   }
 }

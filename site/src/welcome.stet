@@ -1,5 +1,5 @@
 // The opening screen, which surrounds a rehearsal.
-import ./ghost_switch { GhostSwitch }
+import ./race { GhostSwitch }
 import ./session
 import ./sound
 
@@ -9,7 +9,7 @@ fn start_with_sound() {
 }
 
 pub view StartBar() {
-  <div class="start-bar" class.has-switch={session.has_kept_run}>
+  <div class="start-bar" class.has-switch={race.has_kept_run}>
     <div>
       <h2>"Contest no. {session.seed}"</h2>
       <p class="muted">
@@ -19,7 +19,7 @@ pub view StartBar() {
         }
       </p>
     </div>
-    if session.has_kept_run { <GhostSwitch/> }
+    if race.has_kept_run { <GhostSwitch/> }
     <button on.click={session.choose_new_contest()}>"New contest"</button>
     <button class="primary" autofocus on.click={start_with_sound()}>"Start the show"</button>
   </div>
