@@ -4,6 +4,7 @@ import extra/data_table
 import ./race
 import ./rules/account { Entry, account }
 import ./rules/timetable { Call }
+import ./scene
 import ./session
 
 // The line after the last entry has the totals.
@@ -55,7 +56,7 @@ view Calls(entries: [Entry], can_choose: Bool) {
 
 // On a phone, the stage is well above the table. Elsewhere the page has nowhere to scroll.
 fn watch(call: Call) {
-  session.replay_call(call)
+  scene.replay_call(call)
   Window.scroll_to("stage")
 }
 
@@ -63,7 +64,7 @@ view Cell(entry: Entry, field: Str, can_choose: Bool) {
   match field {
     "call" if can_choose => <button
       class="calling plain row-link"
-      aria-current={if session.replayed_call == entry.call { "true" } else { none }}
+      aria-current={if scene.replayed_call == entry.call { "true" } else { none }}
       on.click={watch(entry.call)}
     >
       <Caller entry={entry}/>

@@ -8,6 +8,7 @@ import ./rules/bouquets { bouquet_count }
 import ./rules/contest { ballot_count }
 import ./rules/standings { Standing, billing, final_standings, tie_for_first }
 import ./rules/timetable { Tick, call_at, call_ticks, seconds, show_ticks }
+import ./scene
 import ./session
 import ./sharing
 
@@ -69,20 +70,19 @@ view Standings() {
 }
 
 pub view Retrace() {
-  live call = session.replayed_call else call_at(session.traced)
+  live call = scene.replayed_call else call_at(scene.traced)
   live ballot = session.game.show.contest.ballots[@call]
-  live caught = session.game.journey.catches.count(spot => spot.tick <= session.traced)
-  live offset = session.replay?.offset
-  live progress = match @offset {
+  live caught = session.game.journey.catches.count(spot => spot.tick <= scene.traced)
+  live progress = match scene.replay_offset {
     some(ticks) => "{seconds(ticks).to_fixed(1)} s"
     none => "{@caught.with_noun("bouquet", "bouquets")} so far"
   }
 
-  <div class="retrace" class.replaying={@offset is not none}>
+  <div class="retrace" class.replaying={scene.replay_offset is not none}>
     <label for="retrace">"Retrace your journey"</label>
     <p>"Call {@call + 1}, {@ballot.voter.title}'s {@ballot.round.title}: {@progress}"</p>
     <div class="track" class.settling={not presses.has_settled}>
-      if @offset is some(ticks) {
+      if scene.replay_offset is some(ticks) {
         <input
           id="retrace"
           type="range"
@@ -91,7 +91,7 @@ pub view Retrace() {
           step="12"
           aria-valuetext={@progress}
           value={Int(ticks)}
-          on.input={session.stop_replay_at(value)}
+          on.input={scene.stop_replay_at(value)}
         />
         <button class="small" on.click={show_whole()}>"Whole show"</button>
       } else {
@@ -101,8 +101,8 @@ pub view Retrace() {
           min="0"
           max={show_ticks}
           step="24"
-          value={session.traced}
-          on.input={session.trace_to(value)}
+          value={scene.traced}
+          on.input={scene.trace_to(value)}
         />
       }
     </div>
@@ -111,6 +111,6 @@ pub view Retrace() {
 
 // The button goes away, so the slider takes its focus.
 fn show_whole() {
-  session.trace_to(show_ticks)
+  scene.trace_to(show_ticks)
   Window.focus("retrace")
 }

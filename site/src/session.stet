@@ -1,6 +1,5 @@
 // The state of the page: which contest is on, and how far its game has got.
 import router
-import ./calm { keeps_still }
 import ./controls
 import ./race
 import ./rules/autopilot { autopilot }
@@ -8,12 +7,11 @@ import ./rules/calendar { rehearsal_seed, seed_of_day }
 import ./rules/contest { Seed, max_seed }
 import ./rules/game { Cue, Game }
 import ./rules/mascot { Controls }
-import ./rules/replay { Replay, Tape, last_offset }
+import ./rules/replay { Tape }
 import ./rules/run { Run }
-import ./rules/timetable { Call, Tick, call_ticks, show_ticks, tick_seconds }
+import ./rules/timetable { call_ticks }
 import ./saving
-
-const unrolling_ms = 8000.0
+import ./scene
 
 pub type Phase = rehearsing | playing | paused | finished
 
@@ -26,17 +24,8 @@ pub live best = saving.records.best(@seed)
 // This is what the player had to beat in the game that has just ended.
 pub var earlier_best: Int? = none
 
-// The closing chart draws the journey as far as this tick.
-pub var traced: Tick = 0
-
-// After the show, a replay of one call may take the closing chart's place.
-var tape = Tape()
-pub var replay: Replay? = none
-pub live replayed_call = @replay?.game.show.call()
-var is_replay_running = false
-
-// This is the time that has passed but doesn't yet make a whole tick.
-var spare_seconds = 0.0
+// The show's calls are replayed from this.
+pub var tape = Tape()
 
 fn seed_in_address() -> Seed? { Seed.of(try (try router.query("contest")).to_int()) }
 
@@ -58,18 +47,18 @@ pub fn choose_new_contest() {
 
 pub fn rehearse() {
   @game = rehearsal(@seed)
-  race.drop_rival()
-  @replay = none
   @phase = :rehearsing
+  race.drop_rival()
+  scene.go_live()
 }
 
 pub fn start() {
-  controls.forget_hop()
   @game = Game(@seed)
   @tape = Tape()
-  @replay = none
-  race.choose_rival()
   @phase = :playing
+  controls.forget_hop()
+  race.choose_rival()
+  scene.go_live()
 }
 
 pub fn pause() {
@@ -88,14 +77,10 @@ task pause_when_away {
   }
 }
 
-// Lets this much time pass, and returns what happened in it.
-pub fn play(seconds: F64) -> List<Cue> {
+// Plays this many ticks of the show or the rehearsal, and returns what happened in them.
+pub fn play(ticks: Int) -> List<Cue> {
   var cues = List<Cue>()
-  if @phase == :finished { run_replay(seconds) }
-  if @phase is :paused | :finished { return cues }
-  @spare_seconds += seconds
-  while @spare_seconds >= tick_seconds {
-    @spare_seconds -= tick_seconds
+  for _ in 0..ticks {
     pressed = next_controls()
     if @phase == :playing { @tape.record(@game, pressed) }
     cues.append(@game.advance(pressed))
@@ -113,48 +98,5 @@ fn close_show() {
   if @phase == :rehearsing { return rehearse() }
   @earlier_best = saving.keep(Run(@game))
   @phase = :finished
-  unroll_journey()
-}
-
-action unroll_journey() {
-  restart if running
-
-  @traced = unrolled(0.0)
-  began = await Window.next_frame()
-  while @traced < show_ticks { @traced = unrolled((await Window.next_frame()) - began) }
-}
-
-fn unrolled(elapsed_ms: F64) -> Tick {
-  if keeps_still(:scene) { return show_ticks }
-  (elapsed_ms / unrolling_ms * F64(show_ticks)).to_int_clamped(0, show_ticks)
-}
-
-pub fn trace_to(tick: Tick) {
-  unroll_journey.stop()
-  @replay = none
-  @traced = tick
-}
-
-pub fn replay_call(call: Call) {
-  unroll_journey.stop()
-  @replay = Replay(@tape, call)
-  @is_replay_running = not keeps_still(:scene)
-}
-
-// The end of the twelve seconds is shown as the call's last tick, and not as the next one's first.
-pub fn stop_replay_at(offset: Int) {
-  @is_replay_running = false
-  if edit @replay is some(shown) { shown.seek(min(offset, last_offset)) }
-}
-
-// It gives no cues, so it's silent.
-fn run_replay(seconds: F64) {
-  if not @is_replay_running { return }
-  if edit @replay is some(shown) {
-    @spare_seconds += seconds
-    while @spare_seconds >= tick_seconds {
-      @spare_seconds -= tick_seconds
-      if shown.offset < last_offset { shown.seek(shown.offset + 1) }
-    }
-  }
+  scene.unroll_journey()
 }

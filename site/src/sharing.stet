@@ -3,7 +3,7 @@ import browser
 import widgets/toasts
 import ./rules/contest { Seed }
 import ./rules/timetable { show_ticks }
-import ./session
+import ./scene
 import ./stage
 
 pub action copy_link(seed: Seed) {
@@ -22,7 +22,7 @@ pub action save_picture(seed: Seed) {
 
   // The picture has the whole journey. It's painted at once, before a replay can take its place.
   canvas = document.element("canvas")
-  session.trace_to(show_ticks)
+  scene.trace_to(show_ticks)
   stage.repaint(canvas)
   if await canvas.blob("image/png") is some(picture) {
     Files.download(File([picture], "contest-{seed}.png", type: "image/png"))

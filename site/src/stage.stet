@@ -5,13 +5,14 @@ import ./controls
 import ./paint/brush { Pen }
 import ./paint/chart { Chart }
 import ./paint/closing { closing_ceiling, paint_closing }
-import ./paint/scene { live_ceiling, paint_live, with_room_for_play, with_room_for_replay }
+import ./paint/layers { live_ceiling, paint_live, with_room_for_play, with_room_for_replay }
 import ./paint/sparkles { Sparkles }
 import ./race
 import ./rules/game { Game }
 import ./rules/mascot { Mascot }
 import ./rules/run { Run }
-import ./rules/timetable { show_ticks }
+import ./rules/timetable { Tick, show_ticks }
+import ./scene
 import ./session
 import ./sound
 import ./tunes { tune_for }
@@ -25,9 +26,10 @@ const zoom_rate = 3.0
 var ceiling = live_ceiling(session.game)
 var sparkles = Sparkles()
 
-live description = match session.replay {
-  some(replay) => describe(replay.game, race.ghost)
-  none => describe(session.game, if session.phase == :finished { none } else { race.ghost })
+live description = match scene.current {
+  :live => describe(session.game, race.ghost)
+  :closing(_) => describe(session.game, none)
+  :replay(playback) => describe(playback.replay.game, race.ghost)
 }
 
 fn describe(game: Game, ghost: read Run?) -> Text {
@@ -79,23 +81,22 @@ fn animate(canvas: HTMLCanvasElement) {
 
 pub fn repaint(canvas: HTMLCanvasElement) {
   pen = canvas.get_context("2d") else return
-  paint(pen, keep_in_view(fit(canvas, pen)))
+  paint(pen, fit(canvas, pen))
 }
 
 fn play(seconds: F64) {
   if keeps_still(:scene) { return }
   @sparkles.advance(seconds)
-  for cue in session.play(seconds) {
+  for cue in scene.play(seconds) {
     @sparkles.celebrate(cue, session.game)
     sound.play(tune_for(cue, session.game.score()))
   }
 }
 
 fn zoom(seconds: F64) {
-  wanted = if session.phase == :finished {
-    closing_ceiling(session.game)
-  } else {
-    live_ceiling(session.game)
+  wanted = match scene.current {
+    :live => live_ceiling(session.game)
+    :closing(_) | :replay(_) => closing_ceiling(session.game)
   }
 
   if keeps_still(:scene) {
@@ -105,34 +106,41 @@ fn zoom(seconds: F64) {
   }
 }
 
-// The zoom lags, and the room that it leaves is in points, which may be too few pixels for Douze or
-// a bouquet.
-fn keep_in_view(chart: Chart) -> Chart {
-  roomy = if session.phase == :finished {
-    // An axis that keeps still has room for the whole journey, wherever the slider is.
-    shown = if keeps_still(:scene) { show_ticks } else { session.traced }
-    chart.with_room_at(session.game.journey.until(shown).peak())
-  } else {
-    with_room_for_play(chart, session.game)
+fn paint(pen: Pen, chart: Chart) {
+  match scene.current {
+    :live => {
+      roomy = keep_axis(with_room_for_play(chart, session.game))
+      paint_live(pen, roomy, session.game, race.ghost, decoration_time(session.game))
+      if not keeps_still(:decoration) { @sparkles.paint(pen, roomy) }
+    }
+    :closing(traced) => {
+      roomy = keep_axis(with_room_for_journey(chart, traced))
+      paint_closing(pen, roomy, session.game, traced)
+    }
+    :replay(playback) => {
+      // A replay has an axis of its own. What comes next goes on from the closing chart's.
+      _ = keep_axis(with_room_for_journey(chart, playback.traced))
+      (game, roomy) = (playback.replay.game, with_room_for_replay(chart, playback.replay.ending))
+      paint_live(pen, roomy, game, race.ghost, decoration_time(game), has_trails: true)
+    }
   }
-
-  @ceiling = roomy.ceiling
-  roomy
 }
 
-fn paint(pen: Pen, chart: Chart) {
-  if session.replay is some(replay) {
-    seconds = if keeps_still(:decoration) { 0.0 } else { timetable.seconds(replay.game.show.tick) }
-    roomy = with_room_for_replay(chart, replay.ending)
-    paint_live(pen, roomy, replay.game, race.ghost, seconds, has_trails: true)
-  } else if session.phase == :finished {
-    paint_closing(pen, chart, session.game, session.traced)
-  } else if keeps_still(:decoration) {
-    paint_live(pen, chart, session.game, race.ghost, 0.0)
-  } else {
-    paint_live(pen, chart, session.game, race.ghost, timetable.seconds(session.game.show.tick))
-    @sparkles.paint(pen, chart)
-  }
+// The zoom lags, and the room that it leaves is in points, which may be too few pixels for Douze or
+// a bouquet. So each frame makes the room that it needs, and the zoom goes on from there.
+fn keep_axis(chart: Chart) -> Chart {
+  @ceiling = chart.ceiling
+  chart
+}
+
+// An axis that keeps still has room for the whole journey, wherever the slider is.
+fn with_room_for_journey(chart: Chart, traced: Tick) -> Chart {
+  shown = if keeps_still(:scene) { show_ticks } else { traced }
+  chart.with_room_at(session.game.journey.until(shown).peak())
+}
+
+fn decoration_time(game: Game) -> F64 {
+  if keeps_still(:decoration) { 0.0 } else { timetable.seconds(game.show.tick) }
 }
 
 // Gives the canvas one pixel for each of the screen's, while the pen goes on using CSS pixels.
