@@ -4,10 +4,10 @@ import widgets/dialog
 import widgets/toasts
 import ./account { AccountSoFar }
 import ./call { Call }
-import ./controls
+import ./input/controls
 import ./notebook { Notebook }
 import ./paint/brush { CanvasLettering, Lettering }
-import ./presses
+import ./input/presses
 import ./race { GhostSwitch }
 import ./results { Results, Retrace }
 import ./session
@@ -25,7 +25,7 @@ view Page() {
       controls.watch_held()
       presses.watch_presses()
     }
-    on.keydown={press_key(event)}
+    on.keydown={controls.press_key(event)}
   >
     <Header/>
     <div id="stage" class="stage"><Stage/></div>
@@ -56,21 +56,6 @@ task show_stage {
   Window.scroll_to("studio")
 }
 
-fn press_key(event: KeyEvent) {
-  if session.phase is :rehearsing | :finished { return }
-
-  // The browser would close the pause dialog at any Escape, even one that's only repeating.
-  if event.key == "Escape" { event.prevent_default() }
-  if event.ctrl or event.meta or event.alt { return }
-  if event.key is "Escape" | "p" | "P" {
-    event.prevent_default()
-    if event.repeat { return }
-    if session.phase == :paused { session.resume() } else { session.pause() }
-  } else if session.phase == :playing and controls.press_key(event) {
-    event.prevent_default()
-  }
-}
-
 view Header() {
   <header>
     <h1>"Riding the Scoreboard"</h1>
@@ -97,7 +82,11 @@ view Pace(lead: Int) {
 
 // A keydown never leaves a dialog, so this has to listen for itself.
 view PauseDialog() {
-  <dialog.Dialog aria-label="Paused" on.close={session.resume()} on.keydown={press_key(event)}>
+  <dialog.Dialog
+    aria-label="Paused"
+    on.close={session.resume()}
+    on.keydown={controls.press_key(event)}
+  >
     <h2>"We'll be right back"</h2>
     <p>"The show is paused."</p>
     <div class="row">

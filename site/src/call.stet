@@ -1,7 +1,7 @@
 // The caption under the stage, which shows who's on the air and what they've awarded.
-import ./controls
+import ./input/controls
 import ./flag { Flag }
-import ./presses { longest_click_delay }
+import ./input/presses { longest_click_delay }
 import ./rules/ballot { scale }
 import ./rules/clues
 import ./rules/contest { ballot_count }

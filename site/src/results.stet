@@ -3,7 +3,7 @@
 import extra/data_table
 import ./account { Account }
 import ./flag { Flag }
-import ./presses
+import ./input/presses
 import ./rules/bouquets { bouquet_count }
 import ./rules/contest { ballot_count }
 import ./rules/standings { Standing, billing, final_standings, tie_for_first }

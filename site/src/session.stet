@@ -1,6 +1,6 @@
 // The state of the page: which contest is on, and how far its game has got.
 import router
-import ./controls
+import ./input/controls
 import ./race
 import ./rules/autopilot { autopilot }
 import ./rules/calendar { rehearsal_seed, seed_of_day }
@@ -67,14 +67,6 @@ pub fn pause() {
 
 pub fn resume() {
   if @phase == :paused { @phase = :playing }
-}
-
-// Nobody is watching the votes.
-task pause_when_away {
-  loop {
-    await Window.wait_for(["blur", "visibilitychange"])
-    pause()
-  }
 }
 
 // Plays this many ticks of the show or the rehearsal, and returns what happened in them.

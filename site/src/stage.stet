@@ -1,7 +1,7 @@
 // The canvas, and the loop that plays and paints each frame.
 import browser
 import ./calm { keeps_still }
-import ./controls
+import ./input/controls
 import ./paint/brush { Pen }
 import ./paint/chart { Chart }
 import ./paint/closing { closing_ceiling, paint_closing }

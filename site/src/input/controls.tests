@@ -1,8 +1,8 @@
 import random { Rng }
 import test_tabs { BrowserTab, css, open_blank_tab, wait }
-import ./helpers { hold_key, saved_runs, standings, start_show, whereabouts }
-import ./rules/countries { Country }
-import ./rules/game { Game }
+import ../helpers { hold_key, saved_runs, standings, start_show, whereabouts }
+import ../rules/countries { Country }
+import ../rules/game { Game }
 
 // Until the first award, the bars stand in the table's order and Douze starts on Glitzerland's.
 with test_tabs
@@ -28,6 +28,18 @@ test "of two held keys the newer wins, and the older takes over when that's let 
   expect whereabouts(tab) == "standing on San Tremolo"
   wait(800ms)
   expect whereabouts(tab) == "standing on Upper Yodel"
+}
+
+// This notice is Stet's own, and is outside the studio.
+test "with the focus on a notice, a key still steers, and Space presses Dismiss" {
+  tab = start_show()
+  tab.set_storage_full(true)
+  tab.click("Sound")
+  tab.focus("Dismiss")
+  hold_key(tab, "left", 300ms)
+  tab.press("space")
+  wait(400ms)
+  expect whereabouts(tab) == "standing on Upper Yodel" and not tab.is_visible("Dismiss")
 }
 
 test "one press is one hop, however long it's held" {

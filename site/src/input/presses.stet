@@ -1,6 +1,6 @@
 // Decides which presses of a finger or the mouse count as clicks.
 import browser
-import ./session
+import ../session
 
 // A pointer's click comes within this long of its being lifted.
 pub const longest_click_delay = 400ms

@@ -1,6 +1,7 @@
 // What the player is pressing, on the keyboard or on the stage.
 import browser
-import ./rules/mascot { Controls, Mascot }
+import ../rules/mascot { Controls, Mascot }
+import ../session
 
 // Keys are known by their position, so A, D and W work on any layout, and with Shift held.
 table key_heading(code: Str) -> F64? {
@@ -20,33 +21,49 @@ var wants_hop = false
 
 // What's held is followed at the window, so neither a pause nor the focus can hide a change.
 pub fn watch_held() {
-  window.on_keydown(event => note_key(event), capture: true)
+  window.on_keydown(event => add_held_key(event), capture: true)
   window.on_keyup(event => @held_keys.retain(code => code != event.code), capture: true)
   window.on_pointerup(event => release_pointer(event.pointer_id), capture: true)
   window.on_pointercancel(event => release_pointer(event.pointer_id), capture: true)
 }
 
-// A key that's let go in another window is never reported. One that's still down will repeat.
-task release_when_away {
+// Nobody is watching the votes, and a key that's let go in another window is never reported. One
+// that's still down will repeat.
+task stop_when_away {
   loop {
     await Window.wait_for(["blur", "visibilitychange"])
+    session.pause()
     @held_keys = []
     @held_pointers = []
   }
 }
 
-fn note_key(event: KeyboardEvent) {
-  if event.ctrl_key or event.meta_key or event.alt_key { return }
-  if key_heading(event.code) is not none and not @held_keys.has(event.code) {
-    @held_keys.push(event.code)
-  }
+// A key that's pressed with a command key is the browser's.
+fn is_shortcut(event: KeyboardEvent) -> Bool { event.ctrl_key or event.meta_key or event.alt_key }
+
+fn add_held_key(event: KeyboardEvent) {
+  if is_shortcut(event) or key_heading(event.code) is none { return }
+  if not @held_keys.has(event.code) { @held_keys.push(event.code) }
 }
 
-// This is for a key that's pressed during play. It returns false if the game has no use for it.
-pub fn press_key(event: KeyEvent) -> Bool {
-  is_hop = hop_keys.has(event.code)
-  if is_hop and not event.repeat { hop() }
-  is_hop or key_heading(event.code) is not none
+// The studio and its dialog call this, and not the window, so that Space can still press a button
+// on a notice outside them.
+pub fn press_key(keydown: KeyEvent) {
+  if session.phase is :rehearsing | :finished { return }
+  event = browser.event_of(keydown.handle)?.as<KeyboardEvent>() else panic("a key went down")
+
+  // The browser would close the pause dialog at any Escape, even one that's only repeating.
+  if event.key == "Escape" { event.prevent_default() }
+  if is_shortcut(event) { return }
+  if event.key is "Escape" | "p" | "P" {
+    event.prevent_default()
+    if event.repeat { return }
+    if session.phase == :paused { session.resume() } else { session.pause() }
+  } else if session.phase == :playing {
+    is_hop = hop_keys.has(event.code)
+    if is_hop and not event.repeat { hop() }
+    if is_hop or key_heading(event.code) is not none { event.prevent_default() }
+  }
 }
 
 pub fn press_pointer(id: Int, x: F64) { @held_pointers.push(Pointer { id, x }) }

@@ -1,7 +1,7 @@
 // What a finger or the mouse presses. These are all in contest 5.
 import random
 import test_tabs { BoundingBox, BrowserTab, css, wait }
-import ./helpers {
+import ../helpers {
   keep_game, open_contest, open_contest_on_touch_screen, untouched_game, whereabouts,
 }
 
