@@ -7,7 +7,6 @@ import ./call { Call }
 import ./input/controls
 import ./notebook { Notebook }
 import ./paint/brush { CanvasLettering, Lettering }
-import ./input/presses
 import ./race { GhostSwitch }
 import ./results { Results, Retrace }
 import ./session
@@ -21,10 +20,7 @@ view Page() {
   <main
     id="studio"
     class="studio dark {session.phase.name}"
-    on.mount={
-      controls.watch_held()
-      presses.watch_presses()
-    }
+    on.mount={controls.watch()}
     on.keydown={controls.press_key(event)}
   >
     <Header/>

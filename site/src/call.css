@@ -43,21 +43,6 @@
   from { opacity: 0; translate: 1.5rem 0 }
 }
 
-/* Only a touch screen needs this, since a keyboard has its own key. */
-.hop {
-  display: none;
-  height: 3.3rem;
-  padding-inline: 1.5rem;
-  font-size: 1.1rem;
-  font-weight: 700;
-  touch-action: none;
-  user-select: none;
-}
-
-@media (any-pointer: coarse) {
-  .hop { display: block }
-}
-
 @media (width < 75rem) {
   .caller p { font-size: 1rem }
   .caller > :global(.flag) { width: 2.75rem }
@@ -74,7 +59,6 @@
   .call { flex-wrap: wrap; gap: 0.4rem }
   .caller :is(h2, p) { font-size: 0.9rem }
   .caller { flex-basis: 100%; height: 3.75rem; gap: 0.75rem }
-  .hop { flex: 1; padding-inline: 0 }
 }
 
 @media (height < 30rem) and (width < 40rem) {

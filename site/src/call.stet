@@ -1,7 +1,6 @@
 // The caption under the stage, which shows who's on the air and what they've awarded.
-import ./input/controls
 import ./flag { Flag }
-import ./input/presses { longest_click_delay }
+import ./input/hop_button { HopButton }
 import ./rules/ballot { scale }
 import ./rules/clues
 import ./rules/contest { ballot_count }
@@ -38,26 +37,4 @@ pub view Call() {
     </ol>
     <HopButton/>
   </div>
-}
-
-// A pointer hops as it goes down, since a second finger makes no click. Any other press is a click.
-view HopButton() {
-  var lifted_at: F64? = none
-
-  <button
-    class="hop primary"
-    on.pointerdown={controls.hop()}
-    on.pointerup={@lifted_at = event.time_stamp}
-    on.click={
-      // A key's click has no count. An assistive tool's may have one, but no pointer has lifted.
-      follows_lift =
-        @lifted_at is some(time) and event.time_stamp - time < F64(longest_click_delay.ms())
-      if event.click_count == 0 or not follows_lift { controls.hop() }
-    }
-    // Enter would click at each repeat. Space has hopped already, and may click as it's let go.
-    on.keydown={if event.key == "Enter" and event.repeat { event.prevent_default() }}
-    on.keyup={if event.code == "Space" { event.prevent_default() }}
-  >
-    "Hop"
-  </button>
 }

@@ -3,7 +3,7 @@
 import extra/data_table
 import ./account { Account }
 import ./flag { Flag }
-import ./input/presses
+import ./input/early_presses
 import ./rules/bouquets { bouquet_count }
 import ./rules/contest { ballot_count }
 import ./rules/standings { Standing, billing, final_standings, tie_for_first }
@@ -81,7 +81,7 @@ pub view Retrace() {
   <div class="retrace" class.replaying={scene.replay_offset is not none}>
     <label for="retrace">"Retrace your journey"</label>
     <p>"Call {@call + 1}, {@ballot.voter.title}'s {@ballot.round.title}: {@progress}"</p>
-    <div class="track" class.settling={not presses.has_settled}>
+    <div class="track" class.settling={not early_presses.has_settled}>
       if scene.replay_offset is some(ticks) {
         <input
           id="retrace"

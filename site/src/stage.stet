@@ -1,7 +1,7 @@
 // The canvas, and the loop that plays and paints each frame.
 import browser
 import ./calm { keeps_still }
-import ./input/controls
+import ./input/pointers
 import ./paint/brush { Pen }
 import ./paint/chart { Chart }
 import ./paint/closing { closing_ceiling, paint_closing }
@@ -51,8 +51,8 @@ pub view Stage() {
     role="img"
     aria-label={@description}
     on.mount={await animate(element)}
-    on.pointerdown={if event.button == 0 { controls.press_pointer(event.id, place_of(event)) }}
-    on.pointermove={controls.move_pointer(event.id, place_of(event))}
+    on.pointerdown={if event.button == 0 { pointers.hold_on_stage(event.id, place_of(event)) }}
+    on.pointermove={pointers.move_on_stage(event.id, place_of(event))}
   ></canvas>
 }
 

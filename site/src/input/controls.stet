@@ -1,7 +1,9 @@
-// What the player is pressing, on the keyboard or on the stage.
+// Turns keys, and the pointers that are held on the stage, into Douze's controls and pauses.
 import browser
 import ../rules/mascot { Controls, Mascot }
 import ../session
+import ./early_presses
+import ./pointers
 
 // Keys are known by their position, so A, D and W work on any layout, and with Shift held.
 table key_heading(code: Str) -> F64? {
@@ -12,19 +14,15 @@ table key_heading(code: Str) -> F64? {
 
 const hop_keys: List<Text> = ["Space", "ArrowUp", "KeyW"]
 
-// A pointer that's held down calls the mascot to its x.
-data Pointer { id: Int, x: F64 }
-
 var held_keys: List<Text> = []
-var held_pointers: List<Pointer> = []
 var wants_hop = false
 
 // What's held is followed at the window, so neither a pause nor the focus can hide a change.
-pub fn watch_held() {
+pub fn watch() {
   window.on_keydown(event => add_held_key(event), capture: true)
   window.on_keyup(event => @held_keys.retain(code => code != event.code), capture: true)
-  window.on_pointerup(event => release_pointer(event.pointer_id), capture: true)
-  window.on_pointercancel(event => release_pointer(event.pointer_id), capture: true)
+  pointers.watch()
+  early_presses.watch()
 }
 
 // Nobody is watching the votes, and a key that's let go in another window is never reported. One
@@ -34,7 +32,7 @@ task stop_when_away {
     await Window.wait_for(["blur", "visibilitychange"])
     session.pause()
     @held_keys = []
-    @held_pointers = []
+    pointers.let_go_of_stage()
   }
 }
 
@@ -66,16 +64,6 @@ pub fn press_key(keydown: KeyEvent) {
   }
 }
 
-pub fn press_pointer(id: Int, x: F64) { @held_pointers.push(Pointer { id, x }) }
-
-pub fn move_pointer(id: Int, x: F64) {
-  for edit pointer in @held_pointers {
-    if pointer.id == id { pointer.x = x }
-  }
-}
-
-fn release_pointer(id: Int) { @held_pointers.retain(pointer => pointer.id != id) }
-
 pub fn hop() { @wants_hop = true }
 
 pub fn forget_hop() { @wants_hop = false }
@@ -84,7 +72,7 @@ pub fn forget_hop() { @wants_hop = false }
 // the newer wins.
 pub fn take_controls(mascot: Mascot) -> Controls {
   by_key = if @held_keys.last() is some(code) { key_heading(code) } else { none }
-  by_pointer = @held_pointers.last().map(it => mascot.heading_toward(it.x))
+  by_pointer = pointers.destination().map(x => mascot.heading_toward(x))
   controls = Controls { heading: by_key else by_pointer else 0.0, hop: @wants_hop }
   @wants_hop = false
   controls
