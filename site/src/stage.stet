@@ -5,7 +5,9 @@ import ./input/pointers
 import ./paint/brush { Pen }
 import ./paint/chart { Chart }
 import ./paint/closing { closing_ceiling, paint_closing }
-import ./paint/layers { live_ceiling, paint_live, with_room_for_play, with_room_for_replay }
+import ./paint/layers {
+  live_ceiling, paint_live, paint_replay, with_room_for_play, with_room_for_replay,
+}
 import ./paint/sparkles { Sparkles }
 import ./race
 import ./rules/game { Game }
@@ -121,7 +123,7 @@ fn paint(pen: Pen, chart: Chart) {
       // A replay has an axis of its own. What comes next goes on from the closing chart's.
       _ = keep_axis(with_room_for_journey(chart, playback.traced))
       (game, roomy) = (playback.replay.game, with_room_for_replay(chart, playback.replay.ending))
-      paint_live(pen, roomy, game, race.ghost, decoration_time(game), has_trails: true)
+      paint_replay(pen, roomy, game, race.ghost, decoration_time(game))
     }
   }
 }

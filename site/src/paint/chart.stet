@@ -1,10 +1,16 @@
 // Turns the game's places and points into pixels.
 import ../rules/bars { stage_width }
 
-// Each reaches at most this many pixels above its position, before it's scaled. The mascot is
-// tallest when she's stretched by a throw.
+// Douze is this many pixels tall before she's scaled. A throw stretches her by a fifth.
+pub const mascot_height = 42.0
+const stretched_height = (mascot_height * 1.2).round()
+
+// This many pixels are left clear above a sprite, before they're scaled.
+pub const clearance = 2.0
+
+// Each reaches at most this many pixels above its position, before it's scaled.
 pub table Sprite | height: F64 {
-  mascot         | 50.0
+  mascot         | stretched_height
   bouquet        | 18.0
 }
 
@@ -50,7 +56,7 @@ pub fn Chart.with_room_at(self, points: F64, sprite: Sprite = :mascot) -> Chart 
   }
 
   // In a window that's too short for the sprite, it gets half of it.
-  share = ((sprite.height + 2.0) * @sprite_scale() / @floor()).clamp(0.0, 0.5)
+  share = ((sprite.height + clearance) * @sprite_scale() / @floor()).clamp(0.0, 0.5)
   Chart { ..self, ceiling: max(@ceiling, points / (1.0 - share)) }
 }
 

@@ -8,7 +8,8 @@ import ../rules/timetable { Tick, call_ticks, seconds, show_ticks }
 import ./backdrop { paint_arena, paint_floor, paint_grid }
 import ./brush { Pen, chalk, faded, gold, ink, label, placed, shape }
 import ./chart { Chart }
-import ./columns { paint_columns, paint_final_totals, paint_outlines }
+import ./columns { paint_final_columns, paint_final_totals, paint_outlines }
+import ./paths { stroke_path }
 import ./sprites { paint_bouquet, paint_mascot }
 
 // The line is drawn in stretches of this many footprints, each in the color of its time.
@@ -28,7 +29,7 @@ pub fn paint_closing(pen: Pen, chart: Chart, game: Game, traced: Tick) {
   journey = game.journey.until(traced)
   paint_arena(pen, chart, gold, seconds(traced) / 20.0)
   paint_floor(pen, chart)
-  paint_columns(pen, chart, game.show)
+  paint_final_columns(pen, chart, game.show)
 
   // The bars are dimmed so that the line stands out against them.
   pen.fill_style = faded(ink, 0.4)
@@ -84,16 +85,6 @@ spec fn is_stroked(from: Spot, to: Spot) -> Bool {
       identical(stretch[i - 1], from) and identical(stretch[i], to)
     }
   }
-}
-
-pub fn stroke_path(pen: Pen, chart: Chart, path: [Spot], color: Str, width: F64) {
-  pen.stroke_style = color
-  pen.line_width = width
-  pen.line_join = :round
-  pen.begin_path()
-  for spot in path { pen.line_to(chart.x(spot.x), chart.y(spot.y)) }
-
-  pen.stroke()
 }
 
 // Each bouquet is drawn where it was caught, and the mascot where the line ends.

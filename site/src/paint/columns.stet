@@ -13,23 +13,36 @@ import ./votes { paint_clues }
 // This much of a place is left clear on each side of its bar.
 const gap = 0.03
 
-// The bar that has just won points is drawn last, so it passes in front of those that it overtakes.
 // The total of Douze's `footing` is left for a later layer.
-pub fn paint_columns(pen: Pen, chart: Chart, show: Show, footing: Country? = none) {
+pub fn paint_columns(pen: Pen, chart: Chart, show: Show, footing: Country?) {
   // A bar is painted where the rules have it, and is only ever given its own total.
   claim before paint_bar(_, _, bar) { identical(bar, bar_of(show, bar.country)) }
   claim before paint_total(_, _, bar, total) {
     identical(bar, bar_of(show, bar.country)) and total == show.board.total(bar.country)
   }
 
-  winner = show.board.awards.last()?.to
-  for bar in all_bars(show).sorted_by(bar => bar.country == winner) {
+  for bar in back_to_front(show) {
     paint_bar(pen, chart, bar)
     paint_nameplate(pen, chart, bar)
-    if show.is_over() { continue }
     if bar.country != footing { paint_total(pen, chart, bar, show.board.total(bar.country)) }
     paint_clues(pen, chart, show, bar)
   }
+}
+
+// The closing chart has no clues, and its totals come later.
+pub fn paint_final_columns(pen: Pen, chart: Chart, show: Show) {
+  claim before paint_bar(_, _, bar) { identical(bar, bar_of(show, bar.country)) }
+
+  for bar in back_to_front(show) {
+    paint_bar(pen, chart, bar)
+    paint_nameplate(pen, chart, bar)
+  }
+}
+
+// The bar that has just won points is drawn last, so it passes in front of those that it overtakes.
+fn back_to_front(show: Show) -> List<Bar> {
+  winner = show.board.awards.last()?.to
+  all_bars(show).sorted_by(bar => bar.country == winner)
 }
 
 // On the closing chart the totals go beneath the names, where the journey can't cover them.

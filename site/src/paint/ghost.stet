@@ -2,18 +2,18 @@
 import browser
 import ../rules/mascot { Mascot }
 import ./brush { Pen, placed, shape }
-import ./chart { Chart }
+import ./chart { Chart, mascot_height }
 import ./sprites { Plumage, paint_mascot }
 
-// It's at most this many pixels tall before it's scaled, since no throw stretches it.
-const ghost_height = 42.0
 const arrow = "M0 2l11 13H4v9h-8v-9h-7z"
 
 pub fn paint_ghost(pen: Pen, chart: Chart, ghost: Mascot, seconds: F64) {
   pen.global_alpha = 0.7
   paint_mascot(pen, chart, ghost, seconds, plumage: :pale)
   pen.global_alpha = 1
-  if chart.y(ghost.y) < ghost_height * chart.sprite_scale() {
+
+  // No throw stretches a ghost.
+  if chart.y(ghost.y) < mascot_height * chart.sprite_scale() {
     placed(
       pen,
       chart.x(ghost.x),

@@ -40,7 +40,8 @@ fn Sparkles.burst(edit self, x: F64, y: F64, count: Int, top_speed: F64, colors:
   }
 }
 
-// The words stay clear of the edges, where they'd be cut off.
+// The words are centered at least a place in from each edge. On a narrow phone that isn't enough,
+// and a cheer over the last bar is cut off.
 fn Sparkles.cheer(edit self, game: Game, words: Str) {
   @cheers.push(Cheer { x: game.mascot.x.clamp(1.0, 7.0), y: game.mascot.y + 18.0, words })
 }

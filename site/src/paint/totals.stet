@@ -4,10 +4,7 @@ import ../rules/bars { Bar, all_bars, bar_of }
 import ../rules/game { Game }
 import ../rules/show { Show }
 import ./brush { Pen, chalk, ink, label, line }
-import ./chart { Chart }
-
-// Douze is at most this many pixels tall while she's standing, before she's scaled.
-const standing_height = 44.0
+import ./chart { Chart, clearance, mascot_height }
 
 // A total is centered on this row, in a font of this size.
 data Placement { y: F64, size: F64, is_inside: Bool }
@@ -15,6 +12,7 @@ data Placement { y: F64, size: F64, is_inside: Bool }
 // A total goes inside its bar, or else on top of it. If the bar is hers, that means over her head.
 fn place_total(chart: Chart, top: F64, is_hers: Bool) -> Placement {
   // Wherever she stands, her total is on the stage, and is wholly below her feet or above her head.
+  // The 43 is a pixel more than her height, and is written out so that a slip there would show.
   claim if is_hers
       and 0.0 <= chart.width <= 1e5
       and 160.0 <= chart.height <= 1e5
@@ -31,7 +29,7 @@ fn place_total(chart: Chart, top: F64, is_hers: Bool) -> Placement {
     return Placement { y: top + size * 0.8, size, is_inside: true }
   }
 
-  lift = if is_hers { standing_height * chart.sprite_scale() } else { 0.0 }
+  lift = if is_hers { (mascot_height + clearance) * chart.sprite_scale() } else { 0.0 }
   Placement { y: top - lift - size * 0.6, size: size * 0.8, is_inside: false }
 }
 

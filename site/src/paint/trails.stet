@@ -6,7 +6,7 @@ import ../rules/run { Run }
 import ../rules/timetable { call_ticks }
 import ./brush { Pen, faded, gold, ink }
 import ./chart { Chart }
-import ./closing { stroke_path }
+import ./paths { stroke_path }
 import ./sprites { Plumage }
 
 pub fn trail_of(game: Game) -> List<Spot> {
