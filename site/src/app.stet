@@ -3,7 +3,7 @@ import icons { Icon }
 import widgets/dialog
 import widgets/toasts
 import ./account { AccountSoFar }
-import ./call { Call }
+import ./call { CallCaption }
 import ./input/controls
 import ./notebook { Notebook }
 import ./paint/brush { CanvasLettering, Lettering }
@@ -28,7 +28,7 @@ view Page() {
     <div class="caption">
       match session.phase {
         :rehearsing => <StartBar/>
-        :playing | :paused => <Call/>
+        :playing | :paused => <CallCaption/>
         :finished => <Retrace/>
       }
     </div>

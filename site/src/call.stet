@@ -12,7 +12,7 @@ live ballot = session.game.show.ballot()
 live greeting = clues.greeting(session.game.show)
 live announced: List<Award> = session.game.show.announced(@call)
 
-pub view Call() {
+pub view CallCaption() {
   <div class="call">
     <div class="caller" role="status">
       <Flag country={@ballot.voter}/>

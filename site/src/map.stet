@@ -1,6 +1,6 @@
 // The map, which lights up the voter and its neighbors, and draws its awards as they land.
 import ./paint/atlas { capital, map_height, map_width, route, territory }
-import ./rules/countries { Country, borders }
+import ./rules/countries { Country, borders, listed }
 import ./rules/scoreboard { Award }
 
 pub view ContinentMap(voter: Country, awards: List<Award>) {
@@ -29,9 +29,4 @@ pub view ContinentMap(voter: Country, awards: List<Award>) {
     </svg>
     <figcaption>"{voter.title} borders {listed(@neighbors)}."</figcaption>
   </figure>
-}
-
-fn listed(countries: [Country]) -> Text {
-  titles = countries.map(country => country.title)
-  "{titles[..titles.size - 1].join(", ")} and {titles[titles.size - 1]}"
 }

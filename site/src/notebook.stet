@@ -13,14 +13,14 @@ pub view Notebook() {
   <ContinentMap voter={@voter} awards={@announced}/>
   <h2>"Douze's notebook"</h2>
   <ul class="notes">
-    for country in Country.all { <Entry country={country}/> }
+    for country in Country.all { <CountryNote country={country}/> }
   </ul>
   <p class="muted">
     "A country's public has the same friends as its jury. When it votes, hearts on the stage mark the jury's 8 and 12."
   </p>
 }
 
-view Entry(country: Country) {
+view CountryNote(country: Country) {
   live note = note_on(session.game.show, country)
 
   <li class.on-air={country == @voter}>

@@ -4,7 +4,7 @@ import icons { Icon }
 import storage
 import ./rules/timetable { ticks_per_second }
 import ./session
-import ./tunes { Note, bass_note, fanfare }
+import ./tunes { Tone, bass_tone, fanfare }
 
 live is_on = storage.slot("sound", true)
 live beat = session.game.show.tick / (ticks_per_second / 4)
@@ -17,30 +17,30 @@ pub fn wake() {
 }
 
 // The rehearsal is silent.
-pub fn play(notes: [Note]) {
+pub fn play(tones: [Tone]) {
   context = @audio else return
   if not @is_on.value or session.phase == :rehearsing { return }
-  for note in notes { ring(context, note) }
+  for tone in tones { ring(context, tone) }
 }
 
-fn ring(context: AudioContext, note: Note) {
-  start = context.current_time + note.delay
-  tone = OscillatorNode(context, frequency: note.frequency(), type: :triangle)
+fn ring(context: AudioContext, tone: Tone) {
+  start = context.current_time + tone.delay
+  oscillator = OscillatorNode(context, frequency: tone.frequency(), type: :triangle)
   volume = GainNode(context, gain: 0.0)
   volume.gain.set_value_at_time(0.0, start)
-  volume.gain.linear_ramp_to_value_at_time(note.volume, start + 0.01)
-  volume.gain.exponential_ramp_to_value_at_time(0.001, start + note.length)
-  tone.connect(volume)
+  volume.gain.linear_ramp_to_value_at_time(tone.volume, start + 0.01)
+  volume.gain.exponential_ramp_to_value_at_time(0.001, start + tone.length)
+  oscillator.connect(volume)
   volume.connect(context.destination)
-  tone.start(start)
-  tone.stop(start + note.length)
+  oscillator.start(start)
+  oscillator.stop(start + tone.length)
 }
 
 task play_bass {
   run while session.phase == :playing
   restart on @beat
 
-  play([bass_note(@beat)])
+  play([bass_tone(@beat)])
 }
 
 task play_fanfare {

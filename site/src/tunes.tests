@@ -1,9 +1,9 @@
 import ./rules/ballot { scale }
 import ./rules/scoreboard { Award }
 
-expect Note { pitch: 9 }.frequency().is_near(440.0, 0.1)
+expect Tone { pitch: 9 }.frequency().is_near(440.0, 0.1)
 
-test "each bigger award rings one more note" {
+test "each bigger award rings one more tone" {
   awards = scale.map(points => Award { from: :balladia, to: :discovia, points })
   expect awards.map(award => tune_for(:awarded(award), 0).size) == [1, 2, 3, 4, 5]
 }

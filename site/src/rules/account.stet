@@ -2,9 +2,8 @@
 import ./ballot { Round, scale }
 import ./contest { ballot_count }
 import ./countries { Country }
-import ./game { Game }
+import ./game { Game, advanced }
 import ./mascot { Controls }
-import ./replay { advanced }
 import ./run { Run }
 import ./show { Show }
 import ./timetable { Call, Tick, call_at, landing_tick }

@@ -31,3 +31,9 @@ claim every a: Country {
 }
 
 claim every country: Country { not borders(country, country) }
+
+// Takes two or more, and gives words such as "Balladia, Discovia and Kazoostan".
+pub fn listed(countries: [Country]) -> Text {
+  titles = countries.map(country => country.title)
+  "{titles[..titles.size - 1].join(", ")} and {titles[titles.size - 1]}"
+}

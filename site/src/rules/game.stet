@@ -45,6 +45,14 @@ spec fn unattended(show: Show) -> Show {
   next
 }
 
+// Only proofs call this. It's the game a tick later, or none if the tick never ends. It isn't a
+// spec function, since one of those can't suppose that the tick does end.
+pub fn advanced(game: Game, controls: Controls) -> Game? {
+  var next = game
+  _ = next.advance(controls)
+  next
+}
+
 // Plays one tick.
 pub fn Game.advance(edit self, controls: Controls) -> List<Cue> {
   // The show goes on just as it would with no mascot, wherever that stands and whatever is pressed.

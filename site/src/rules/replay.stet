@@ -1,5 +1,5 @@
 // A replay plays a call again with the controls that were used, so it can't tell another story.
-import ./game { Game }
+import ./game { Game, advanced }
 import ./mascot { Controls }
 import ./timetable { Call, call_ticks }
 
@@ -36,13 +36,6 @@ pub type Replay {
 spec fn played(opening: Game, moves: [Controls]) -> Game? {
   controls = moves.last() else return opening
   advanced(try played(opening, moves[..moves.size - 1]), controls)
-}
-
-// To a proof, this is none if the tick never ends.
-pub fn advanced(game: Game, controls: Controls) -> Game? {
-  var next = game
-  _ = next.advance(controls)
-  next
 }
 
 pub fn Replay.new(tape: Tape, call: Call) -> Replay {

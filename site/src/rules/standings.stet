@@ -1,7 +1,7 @@
 // The figures that are shown when the night is over.
 import fields
 import ./ballot { Round }
-import ./countries { Country }
+import ./countries { Country, listed }
 import ./show { Show }
 
 pub data Standing { place: Int, country: Country, name: Text, jury: Int, public: Int, total: Int }
@@ -29,10 +29,9 @@ pub fn tie_for_first(show: Show) -> Text? {
   claim (result is none) == (show.board.rows[0].total > show.board.rows[1].total)
 
   winner = show.board.rows[0]
-  names = show.board.rows.filter(row => row.total == winner.total).map(row => row.country.title)
-  if names.size < 2 { return none }
-  listed = "{names[..names.size - 1].join(", ")} and {names[names.size - 1]}"
-  "{listed} tied on {winner.total} points. {winner.country.title} got there first."
+  leaders = show.board.rows.filter(row => row.total == winner.total).map(row => row.country)
+  if leaders.size < 2 { return none }
+  "{listed(leaders)} tied on {winner.total} points. {winner.country.title} got there first."
 }
 
 fn points_from(show: Show, round: Round, country: Country) -> Int {

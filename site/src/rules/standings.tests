@@ -31,7 +31,7 @@ test "a tie for first names all who share it, and truly says who got there first
     var show = Show(Contest(seed))
     while not show.is_over() { _ = show.advance() }
     (top, names) = first_to_the_top(show)
-    listed = match names {
+    in_words = match names {
       [a, b] => "{a} and {b}"
       [a, b, c] => "{a}, {b} and {c}"
       [a, b, c, d] => "{a}, {b}, {c} and {d}"
@@ -42,7 +42,7 @@ test "a tie for first names all who share it, and truly says who got there first
       expect tie_for_first(show) is none
       if Set.of(show.board.rows.map(row => row.total)).size < 8 { lower_ties += 1 }
     } else {
-      expect tie_for_first(show) == "{listed} tied on {top} points. {names[0]} got there first."
+      expect tie_for_first(show) == "{in_words} tied on {top} points. {names[0]} got there first."
       ties += 1
     }
   }
