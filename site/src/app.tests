@@ -1,8 +1,9 @@
 import test_tabs { BoundingBox, BrowserTab, css, open_blank_tab, open_tab, role, wait }
 import ./helpers {
-  calls_with, is_inside, keep_game, open_contest, pace, play_show, played, standings, start_show,
+  calls_with, is_inside, keep_game, open_contest, pace, play_show, standings, start_show,
 }
 import ./rules/autopilot { autopilot }
+import ./rules/whole_games { played }
 
 with test_tabs
 

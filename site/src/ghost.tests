@@ -2,9 +2,10 @@
 import test_tabs { BrowserTab, TestColor, css, wait }
 import ./helpers {
   account_rows, calls_with, color_on_chart, ghost_whereabouts, hex, keep_game, open_contest,
-  open_with_rival, pace, play_show, played, saved_runs, standings, untouched_game,
+  open_with_rival, pace, play_show, saved_runs, standings,
 }
 import ./rules/autopilot { autopilot }
+import ./rules/whole_games { played, untouched_game }
 
 with test_tabs
 

@@ -1,11 +1,10 @@
 import json
 import test_tabs { BoundingBox, BrowserTab, TestColor, css, open_blank_tab, open_tab, wait }
-import ./rules/contest { Seed }
 import ./rules/game { Game }
-import ./rules/mascot { Controls }
 import ./rules/records { Records }
 import ./rules/run { Run }
 import ./rules/runs { Runs }
+import ./rules/whole_games { untouched_game }
 
 pub fn start_show(frame_rate: Int = 20, contest: Int = 7) -> BrowserTab {
   tab = open_tab("/?contest={contest}")
@@ -34,16 +33,6 @@ pub fn open_contest_on_touch_screen(width: Int, height: Int) -> BrowserTab {
   tab.set_frame_rate(4)
   tab
 }
-
-pub fn played(contest: Seed, player: fn(Game) -> Controls) -> Game {
-  var game = Game(contest)
-  while not game.show.is_over() { _ = game.advance(player(game)) }
-
-  game
-}
-
-// Douze catches one bouquet in each of calls 1, 2 and 7.
-pub fn untouched_game() -> Game { played(5, _ => Controls {}) }
 
 // This is what the page saves for a first game, as keeping.tests shows.
 pub fn saved_runs(game: Game) -> Text {

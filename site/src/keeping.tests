@@ -5,13 +5,13 @@ import random
 import sha256 { sha256 }
 import test_tabs { BrowserTab, css, wait }
 import ./helpers {
-  hold_key, keep_game, played, open_contest, open_with_rival, pace, play_show, saved_runs,
-  start_show, untouched_game,
+  hold_key, keep_game, open_contest, open_with_rival, pace, play_show, saved_runs, start_show,
 }
 import ./rules/contest { Seed }
 import ./rules/mascot { Controls }
 import ./rules/records { Records }
 import ./rules/runs { Runs }
+import ./rules/whole_games { played, untouched_game }
 
 with test_tabs
 

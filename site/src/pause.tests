@@ -2,8 +2,9 @@
 import test_tabs { BoundingBox, BrowserTab, css, open_blank_tab, role, wait }
 import ./helpers {
   account_rows, calls_with, is_inside, keep_game, open_contest, open_with_rival, pace, saved_runs,
-  standings, untouched_game,
+  standings,
 }
+import ./rules/whole_games { untouched_game }
 
 with test_tabs
 

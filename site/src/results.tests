@@ -5,6 +5,7 @@ import ./rules/game { Game }
 import ./rules/journey { Spot }
 import ./rules/mascot { Controls }
 import ./rules/timetable { show_ticks }
+import ./rules/whole_games { played }
 
 with test_tabs
 
@@ -134,14 +135,9 @@ fn is_traced(tab: BrowserTab, place: F64, points: F64, ceiling: F64) -> Bool {
 // that journey lie on top of each other, so a gap in its line would show.
 const turn_ticks = 240
 
-fn zigzag_game(contest: Seed) -> Game {
-  var game = Game(contest)
-  while not game.show.is_over() {
-    heading = if game.show.tick / turn_ticks % 2 == 0 { 1.0 } else { -1.0 }
-    _ = game.advance(Controls { heading, hop: game.show.tick % turn_ticks == 0 })
-  }
-
-  game
+fn zigzagging(game: Game) -> Controls {
+  heading = if game.show.tick / turn_ticks % 2 == 0 { 1.0 } else { -1.0 }
+  Controls { heading, hop: game.show.tick % turn_ticks == 0 }
 }
 
 fn zigzag(tab: BrowserTab) {
@@ -159,7 +155,7 @@ fn zigzag_through_show(contest: Seed) -> BrowserTab {
 
 test "every step of a winding journey is on the closing chart, and none before its time" {
   set_time_limit(300s)
-  (journey, tab) = (zigzag_game(7).journey, zigzag_through_show(7))
+  (journey, tab) = (played(7, zigzagging).journey, zigzag_through_show(7))
   wait(9s)
   expect tab.has_text(css(".verdict"), "You caught {journey.catches.size} of")
   expect tab.texts(css(".figures dd"))[0] == "{journey.rides.size}"
@@ -193,7 +189,7 @@ fn is_lit(tab: BrowserTab, spot: Spot, ceiling: F64) -> Bool {
 // A bright pixel might be the standings' own, so this compares the chart with and without the line.
 test "nothing on the closing chart hides a footprint" {
   set_time_limit(10m)
-  (game, tab) = (zigzag_game(21), zigzag_through_show(21))
+  (game, tab) = (played(21, zigzagging), zigzag_through_show(21))
   wait(9s)
   ceiling = 1.2 * max(game.journey.peak(), F64(game.show.board.rows[0].total))
 
@@ -231,7 +227,7 @@ fn contrast(a: TestColor, b: TestColor) -> Int {
 
 test "the same keys give the same standings, catches and journey on a small, calm screen" {
   set_time_limit(300s)
-  game = zigzag_game(7)
+  game = played(7, zigzagging)
   tab = start_show(frame_rate: 4)
   tab.resize(568, 320)
   tab.set_reduced_motion(true)

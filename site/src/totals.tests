@@ -3,12 +3,13 @@
 import random
 import test_tabs { BrowserTab, TestColor, css, wait }
 import ./helpers {
-  ghost_whereabouts, hex, keep_game, open_contest, open_with_rival, played, start_show, whereabouts,
+  ghost_whereabouts, hex, keep_game, open_contest, open_with_rival, start_show, whereabouts,
 }
 import ./paint/brush { Lettering, Pen }
 import ./paint/chart { Chart }
 import ./rules/countries { Country }
 import ./rules/mascot { Controls }
+import ./rules/whole_games { played }
 
 with test_tabs, Transcript = Notepad {}, Lettering = NotingInk {}
 

@@ -1,7 +1,8 @@
 // What a finger or the mouse presses as the results appear. These are all in contest 5.
 import random
 import test_tabs { BrowserTab, css, wait }
-import ../helpers { keep_game, middle, open_contest, open_contest_on_touch_screen, untouched_game }
+import ../helpers { keep_game, middle, open_contest, open_contest_on_touch_screen }
+import ../rules/whole_games { untouched_game }
 
 with test_tabs
 

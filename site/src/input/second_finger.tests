@@ -1,6 +1,7 @@
 // What a finger presses while another is down. These are all in contest 5.
 import test_tabs { BrowserTab, css, wait }
-import ../helpers { keep_game, middle, open_contest_on_touch_screen, untouched_game, whereabouts }
+import ../helpers { keep_game, middle, open_contest_on_touch_screen, whereabouts }
+import ../rules/whole_games { untouched_game }
 
 with test_tabs
 

@@ -2,17 +2,11 @@ import ./autopilot { autopilot }
 import ./bouquets { bouquets_per_call }
 import ./mascot { Controls }
 import ./timetable { call_ticks }
+import ./whole_games { played }
 
 // She sits out every third call, so that two players catch different bouquets.
 fn fitfully(game: Game, resting: Int) -> Controls {
   if game.show.call() % 3 == resting { Controls {} } else { autopilot(game) }
-}
-
-fn finished(seed: Int, resting: Int) -> Game {
-  var game = Game(seed)
-  while not game.show.is_over() { _ = game.advance(fitfully(game, resting)) }
-
-  game
 }
 
 // This counts the bouquets that are left as each call ends, and watches each twelve land.
@@ -41,8 +35,8 @@ test "each entry has what was seen to happen in its call" {
 test "on every tick, the account has what has been seen so far, and ended calls are final" {
   set_time_limit(180s)
   seed = each(5, 40)
-  rival = Run(finished(seed, 2))
-  final = account(finished(seed, 1), rival)
+  rival = Run(played(seed, it => fitfully(it, 2)))
+  final = account(played(seed, it => fitfully(it, 1)), rival)
   var game = Game(seed), ghost = Game(seed), caught = 0, ghost_caught = 0
   var twelve_to: Country? = none, was_thrown = false
   while not game.show.is_over() {

@@ -2,13 +2,7 @@ import ./autopilot { autopilot, chase }
 import ./bars { tallest }
 import ./bouquets { bouquet_count }
 import ./countries { Country, borders }
-
-fn play(seed: Seed, player: fn(Game) -> Controls) -> Game {
-  var game = Game(seed)
-  while not game.show.is_over() { _ = game.advance(player(game)) }
-
-  game
-}
+import ./whole_games { played }
 
 // Waits on a country that's still to get points, and follows an award once it's seen on its way.
 fn guesser(game: Game, knows_leanings: Bool) -> Controls {
@@ -26,7 +20,7 @@ fn guesser(game: Game, knows_leanings: Bool) -> Controls {
 }
 
 fn total_score(player: fn(Game) -> Controls) -> Int {
-  [1, 2, 3, 4].sum(seed => play(seed, player).score())
+  [1, 2, 3, 4].sum(seed => played(seed, player).score())
 }
 
 test "it pays to know who favors their neighbors" {
@@ -97,7 +91,7 @@ test "each bouquet is either caught once or hoisted away" {
 }
 
 test "the journey runs without a gap from the first tick to the last, and then stops" {
-  var game = play(5, autopilot)
+  var game = played(5, autopilot)
   expect game.advance(Controls { heading: 1.0 }).is_empty()
   expect game.journey.path.map(spot => Int(spot.tick)) == List.filled_by(5761, i => i * 4)
   expect game.journey.path.last() == Spot { tick: 23_040, x: game.mascot.x, y: game.mascot.y }
@@ -148,7 +142,7 @@ test "the same contest, played the same way, gives the votes, catches and journe
       "21852.492 295515.148",
     ),
   )
-  game = play(seed, it => Controls { ..autopilot(it), hop: it.show.tick % 300 == 0 })
+  game = played(seed, it => Controls { ..autopilot(it), hop: it.show.tick % 300 == 0 })
   path = game.journey.path
   expect game.show.board.rows.map(row => "{row.country.code} {row.total}").join(" ") == totals
   expect (game.score(), game.journey.catches.sum(spot => Int(spot.tick))) == catches

@@ -1,12 +1,13 @@
 import ./autopilot { autopilot }
 import ./mascot { Controls }
+import ./whole_games { played, untouched_game }
 
 test "a saved run has each catch, and is within a hundredth of a place and a tenth of a point" {
   set_time_limit(120s)
-  var game = Game(each(5, 40))
-  while not game.show.is_over() {
-    _ = game.advance(Controls { ..autopilot(game), hop: game.show.ticks_to_next_award() == 20 })
-  }
+  game = played(each(5, 40), it => Controls {
+    ..autopilot(it),
+    hop: it.show.ticks_to_next_award() == 20,
+  })
 
   text = json.encode(Run(game))
   run = json.decode<Run>(text)
@@ -32,11 +33,8 @@ test "a run that stops short of the show's end can't be read" {
 
 test "on every tick of the same play, the pace is level, and the ghost stands where Douze does" {
   set_time_limit(120s)
+  run = Run(untouched_game())
   var game = Game(5)
-  while not game.show.is_over() { _ = game.advance(Controls {}) }
-
-  run = Run(game)
-  game = Game(5)
   while not game.show.is_over() {
     _ = game.advance(Controls {})
     expect run.pace_of(game) == 0
