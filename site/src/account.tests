@@ -1,11 +1,12 @@
 import test_tabs { css, role }
 import ./helpers { account_rows, calls_with, open_contest, open_with_rival, play_show }
+import ./rules/whole_games { untouched_game }
 
 with test_tabs
 
 test "a first show's account has sixteen calls and their totals, and no earlier run" {
   set_time_limit(180s)
-  tab = open_contest()
+  tab = open_contest(5)
   play_show(tab, "Start the show")
   rows = account_rows(tab)
   expect tab.is_visible(role(:table, "Call by call")) and rows.size == 17
@@ -19,7 +20,7 @@ test "a first show's account has sixteen calls and their totals, and no earlier 
 
 test "the account compares each call with the kept run, even with the ghost off, and fits any window" {
   set_time_limit(180s)
-  tab = open_with_rival()
+  tab = open_with_rival(untouched_game())
   tab.click("Ghost")
   play_show(tab, "Start the show", holding: "left")
   rows = account_rows(tab)

@@ -1,4 +1,4 @@
-import test_tabs { BoundingBox, BrowserTab, css, open_blank_tab, open_tab, role, wait }
+import test_tabs { BoundingBox, BrowserTab, css, open_tab, role, wait }
 import ./helpers {
   calls_with, is_inside, keep_game, open_contest, pace, play_show, standings, start_show,
 }
@@ -26,7 +26,7 @@ test "an address with no usable number opens the contest of the day" {
 
 test "no vote is announced during a pause" {
   key = each("p", "escape")
-  tab = start_show()
+  tab = start_show(7, frame_rate: 20)
   tab.press(key)
   wait(5s)
   expect tab.is_visible(role(:dialog)) and standings(tab) == empty_board
@@ -36,14 +36,14 @@ test "no vote is announced during a pause" {
 }
 
 test "holding Escape pauses the show, and doesn't start it again" {
-  tab = start_show()
+  tab = start_show(7, frame_rate: 20)
   tab.key_down("escape")
   tab.key_repeat("escape")
   expect tab.is_visible(role(:dialog))
 }
 
 test "the browser's shortcut for printing doesn't end a pause" {
-  tab = start_show()
+  tab = start_show(7, frame_rate: 20)
   tab.press("p")
   tab.press("ctrl+p")
   expect tab.is_visible(role(:dialog))
@@ -52,7 +52,7 @@ test "the browser's shortcut for printing doesn't end a pause" {
 test "only a fresh press of P or Escape, with no command key, begins or ends a pause" {
   set_time_limit(180s)
   (key, starts_paused) = (each("p", "escape", "left", "w"), each(false, true))
-  tab = start_show(frame_rate: 4)
+  tab = start_show(7)
   if starts_paused { tab.click("Pause") }
   for modifier in ["ctrl", "alt", "meta"] {
     tab.press("{modifier}+{key}")
@@ -69,7 +69,7 @@ test "only a fresh press of P or Escape, with no command key, begins or ends a p
 
 test "P and Escape open no pause on the opening screen, or in the results" {
   set_time_limit(180s)
-  tab = open_contest()
+  tab = open_contest(5)
   for button in ["Start the show", "Play again"] {
     if button == "Play again" { play_show(tab, "Start the show") }
     for key in ["p", "escape"] {
@@ -80,7 +80,7 @@ test "P and Escape open no pause on the opening screen, or in the results" {
 }
 
 test "leaving the tab pauses the show" {
-  tab = start_show()
+  tab = start_show(7, frame_rate: 20)
   tab.hide()
   tab.show()
   wait(3s)
@@ -88,7 +88,7 @@ test "leaving the tab pauses the show" {
 }
 
 test "starting over clears the board, and plays the same votes again" {
-  tab = start_show()
+  tab = start_show(7, frame_rate: 20)
   wait(6s)
   first_time = standings(tab)
   tab.click("Pause")
@@ -110,7 +110,7 @@ test "a new contest has its own number, which a reload keeps, and its own best" 
 }
 
 test "a show that's left halfway sets no record, and unreadable records don't stop the next" {
-  tab = start_show()
+  tab = start_show(7, frame_rate: 20)
   tab.click("Pause")
   tab.click("Leave")
   expect tab.is_focused("Start the show") and tab.stored(:local, "records") is none
@@ -122,7 +122,7 @@ test "a show that's left halfway sets no record, and unreadable records don't st
 
 test "clicking and typing at random breaks nothing" {
   set_time_limit(180s)
-  tab = start_show(frame_rate: 4)
+  tab = start_show(7)
   tab.run_random_steps(40)
 }
 
@@ -137,8 +137,7 @@ test "on a phone, the stage comes back into view when the show starts" {
 }
 
 test "on a phone that's 320 pixels wide, the Start and Hop buttons aren't cut off" {
-  tab = open_on_phone()
-  tab.resize(320, 568)
+  tab = open_contest(7, window: (320, 568), has_touch: true)
   expect not tab.bounding_box("Start the show").overlaps(tab.bounding_box(css(".panel")))
   tab.tap("Start the show")
   hop = tab.bounding_box("Hop")
@@ -147,7 +146,7 @@ test "on a phone that's 320 pixels wide, the Start and Hop buttons aren't cut of
 
 test "in any window from 320 by 320, no control is cut off, and all that's used in play is in view" {
   set_time_limit(300s)
-  tab = open_on_phone()
+  tab = open_contest(7, has_touch: true)
   expect sizes_that_cut_off(tab, is_playing: false) == []
   tab.tap("Start the show")
   expect sizes_that_cut_off(tab, is_playing: true) == []
@@ -168,8 +167,7 @@ test "in any window from 320 by 320, no control is cut off, and all that's used 
 // This contest has the longest number, and its rival ends far ahead.
 test "in any window from 320 by 320, the Ghost switch and the pace fit, and take nothing from the stage" {
   set_time_limit(10m)
-  tab = open_on_phone()
-  tab.visit("/?contest=99999")
+  tab = open_contest(99_999, has_touch: true)
   keep_game(tab, played(99_999, autopilot))
   expect tab.is_visible("Ghost") and sizes_that_cut_off(tab, is_playing: false) == []
   tab.resize(320, 320)
@@ -215,12 +213,4 @@ fn sizes_that_cut_off(
       not (is_inside(frame, screen) and pieces.all(piece => is_inside(piece, frame)))
     })
   })
-}
-
-fn open_on_phone() -> BrowserTab {
-  tab = open_blank_tab()
-  tab.add_touch_screen()
-  tab.visit("/?contest=7")
-  tab.set_frame_rate(4)
-  tab
 }

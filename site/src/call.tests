@@ -4,7 +4,7 @@ import ./helpers { standings, start_show }
 with test_tabs
 
 test "the caption and the chart follow the first call, and then the second begins afresh" {
-  tab = start_show(frame_rate: 5)
+  tab = start_show(7, frame_rate: 5)
   expect tab.texts(css(".caller"))
     == ["Balladia's jury call 1 of 16 “Our neighbors are practically family.”"]
   wait(5200ms)

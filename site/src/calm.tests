@@ -20,7 +20,7 @@ fn wait_for_closing_chart(tab: BrowserTab) {
 
 test "with less motion, the closing chart has the whole journey at once, and its slider works" {
   set_time_limit(180s)
-  tab = start_show(frame_rate: 4, contest: 21)
+  tab = start_show(21)
   tab.set_reduced_motion(true)
   wait(191s)
   wait_for_closing_chart(tab)
@@ -37,7 +37,7 @@ test "with less motion, the closing chart has the whole journey at once, and its
 
 test "for everyone else, the journey unrolls for eight seconds" {
   set_time_limit(180s)
-  tab = start_show(frame_rate: 4, contest: 21)
+  tab = start_show(21)
   wait(191s)
   wait_for_closing_chart(tab)
   expect tab.value(slider) == "0" and not stays_the_same(tab)
@@ -59,7 +59,7 @@ fn top_of_winner(tab: BrowserTab) -> Int? {
 test "with less motion, nothing on the stage moves by itself, except during the show" {
   set_time_limit(300s)
   (width, height) = each((1280, 800), (568, 320))
-  tab = start_show(frame_rate: 4)
+  tab = start_show(7)
   tab.resize(width, height)
   tab.set_reduced_motion(true)
   var restless = List<Text>()
@@ -88,7 +88,7 @@ test "with less motion, nothing on the stage moves by itself, except during the 
 
 test "asking for less motion ends an unrolling that has begun" {
   set_time_limit(180s)
-  tab = start_show(frame_rate: 4)
+  tab = start_show(7)
   wait(194s)
   tab.set_reduced_motion(true)
   wait(500ms)

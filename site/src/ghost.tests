@@ -26,7 +26,7 @@ fn arrows(tab: BrowserTab) -> List<Int> {
 
 test "the ghost stands in seventh place, and an arrow marks it when it's thrown off the stage" {
   set_time_limit(120s)
-  tab = open_with_rival()
+  tab = open_with_rival(untouched_game())
   expect ghost_whereabouts(tab) is none
   tab.set_frame_rate(5)
   tab.click("Start the show")
@@ -50,7 +50,7 @@ test "the ghost stands in seventh place, and an arrow marks it when it's thrown 
 
 test "the ghost stops in a pause, starts over with the show, and isn't in the rehearsal" {
   set_time_limit(120s)
-  tab = open_with_rival()
+  tab = open_with_rival(untouched_game())
   tab.click("Start the show")
   tab.key_down("left")
   wait(9s)
@@ -72,7 +72,7 @@ test "the ghost stops in a pause, starts over with the show, and isn't in the re
 
 test "an equal show doesn't replace the ghost, and a better one does" {
   set_time_limit(10m)
-  tab = open_contest()
+  tab = open_contest(5)
   play_show(tab, "Start the show", holding: "right")
   expect tab.is_visible("You caught 0 of 96 bouquets.")
   play_show(tab, "Play again", holding: "left")
@@ -93,7 +93,7 @@ test "an equal show doesn't replace the ghost, and a better one does" {
 
 test "the same play keeps level with its ghost on every frame" {
   set_time_limit(10m)
-  tab = open_with_rival()
+  tab = open_with_rival(untouched_game())
   tab.click("Start the show")
   always(() => pace(tab) == "level", () => wait(1500ms))
 
@@ -108,8 +108,7 @@ test "the same play keeps level with its ghost on every frame" {
 // With the best wiped during the show, the page saves it, with every catch and footprint.
 test "a ghost that reaches most of the bouquets first changes no vote, catch or footprint" {
   set_time_limit(300s)
-  tab = open_contest()
-  keep_game(tab, played(5, autopilot))
+  tab = open_with_rival(played(5, autopilot))
   tab.click("Start the show")
   tab.store(:local, "records", none)
   wait(191s)
@@ -121,7 +120,7 @@ test "a ghost that reaches most of the bouquets first changes no vote, catch or 
 
 test "the Ghost switch is there only with a run to race, hides the ghost and the pace, and is remembered" {
   set_time_limit(180s)
-  tab = open_contest()
+  tab = open_contest(5)
   expect not tab.is_visible("Ghost")
   tab.click("Start the show")
   keep_game(tab, untouched_game())

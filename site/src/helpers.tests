@@ -1,15 +1,37 @@
 import json
-import test_tabs { BoundingBox, BrowserTab, TestColor, css, open_blank_tab, open_tab, wait }
+import test_tabs { BoundingBox, BrowserTab, TestColor, css, open_blank_tab, wait }
 import ./rules/game { Game }
 import ./rules/records { Records }
 import ./rules/run { Run }
 import ./rules/runs { Runs }
-import ./rules/whole_games { untouched_game }
+import ./rules/contest { Seed }
 
-pub fn start_show(frame_rate: Int = 20, contest: Int = 7) -> BrowserTab {
-  tab = open_tab("/?contest={contest}")
+// A low frame rate makes a test quicker, and at this one the show still keeps its time.
+const lowest_frame_rate = 4
+
+pub fn open_contest(
+  number: Seed,
+  frame_rate: Int = lowest_frame_rate,
+  window: (Int, Int) = (1280, 800),
+  has_touch: Bool = false,
+  browser: Str = "tab",
+) -> BrowserTab {
+  tab = open_blank_tab(browser: browser)
+  if has_touch { tab.add_touch_screen() }
+  tab.resize(window.0, window.1)
+  tab.visit("/?contest={number}")
   tab.set_frame_rate(frame_rate)
-  tab.click("Start the show")
+  tab
+}
+
+pub fn start_show(
+  number: Seed,
+  frame_rate: Int = lowest_frame_rate,
+  window: (Int, Int) = (1280, 800),
+  has_touch: Bool = false,
+) -> BrowserTab {
+  tab = open_contest(number, frame_rate: frame_rate, window: window, has_touch: has_touch)
+  if has_touch { tab.tap("Start the show") } else { tab.click("Start the show") }
   tab
 }
 
@@ -17,21 +39,6 @@ pub fn start_show(frame_rate: Int = 20, contest: Int = 7) -> BrowserTab {
 pub fn play_show(tab: BrowserTab, button: Str, holding: Str? = none) {
   tab.click(button)
   if holding is some(key) { hold_key(tab, key, 193s) } else { wait(193s) }
-}
-
-pub fn open_contest(browser: Str = "tab") -> BrowserTab {
-  tab = open_tab("/?contest=5", browser: browser)
-  tab.set_frame_rate(4)
-  tab
-}
-
-pub fn open_contest_on_touch_screen(width: Int, height: Int) -> BrowserTab {
-  tab = open_blank_tab()
-  tab.add_touch_screen()
-  tab.resize(width, height)
-  tab.visit("/?contest=5")
-  tab.set_frame_rate(4)
-  tab
 }
 
 // This is what the page saves for a first game, as keeping.tests shows.
@@ -47,9 +54,10 @@ pub fn keep_game(tab: BrowserTab, game: Game) {
   tab.store(:local, "runs", saved_runs(game))
 }
 
-pub fn open_with_rival() -> BrowserTab {
-  tab = open_contest()
-  keep_game(tab, untouched_game())
+// Opens that game's contest, with its run to race.
+pub fn open_with_rival(game: Game) -> BrowserTab {
+  tab = open_contest(game.show.contest.seed)
+  keep_game(tab, game)
   tab
 }
 
@@ -90,7 +98,7 @@ fn ride_first_twelve(tab: BrowserTab) {
 
 // After that, Left is held to the end, which keeps her at the edge of whichever bar is leading.
 pub fn finish_show(records: Str? = none) -> BrowserTab {
-  tab = start_show(frame_rate: 4)
+  tab = start_show(7)
   tab.store(:local, "records", records)
   ride_first_twelve(tab)
   hold_key(tab, "left", 181s)

@@ -23,8 +23,7 @@ fn has_rival(tab: BrowserTab, contest: Int = 5) -> Bool {
 
 test "a first show has no pace, and is kept through a reload and a worse show" {
   set_time_limit(300s)
-  tab = open_contest()
-  tab.click("Start the show")
+  tab = start_show(5)
   wait(11s)
   expect tab.texts(css(".score")) == ["1 bouquet"] and pace(tab) is none
   expect tab.stored(:local, "runs") is none
@@ -50,7 +49,7 @@ const untouched_digest = "a4ab237ce3669e928c5210e4297fcc651345f293e78784bebbfcaa
 
 test "an untouched show saves what it always has, and a page that's opened with that races it" {
   set_time_limit(300s)
-  first = open_contest()
+  first = open_contest(5)
   play_show(first, "Start the show")
   expect first.texts(css(".verdict")) == ["Stagehand You caught 3 of 96 bouquets."]
   expect first.is_visible("Discovia wins contest no. 5")
@@ -59,7 +58,7 @@ test "an untouched show saves what it always has, and a page that's opened with 
   expect records == `{"bests":[[5,3]]}` and codec.hex(sha256(runs else "")) == untouched_digest
   first.close()
 
-  tab = open_contest(browser: "another")
+  tab = open_contest(5, browser: "another")
   tab.store(:local, "records", records)
   tab.store(:local, "runs", runs)
   expect tab.is_visible("Your best here is 3 bouquets.") and tab.is_checked("Ghost")
@@ -69,7 +68,7 @@ test "an untouched show saves what it always has, and a page that's opened with 
 
 test "a best from before there were runs stays, and gets one when it's equaled" {
   set_time_limit(300s)
-  tab = open_contest()
+  tab = open_contest(5)
   tab.store(:local, "records", `{"bests":[[5,3]]}`)
   play_show(tab, "Start the show", holding: "left")
   expect tab.is_visible("Your best here is 3.") and tab.stored(:local, "runs") == `{"kept":[]}`
@@ -80,7 +79,7 @@ test "a best from before there were runs stays, and gets one when it's equaled" 
 
 test "an eleventh contest drops the run that was last finished longest ago, but not its best" {
   set_time_limit(20m)
-  tab = open_contest()
+  tab = open_contest(5)
   tab.resize(320, 320)
   for contest in [1, 2, 3, 4, 5, 6, 7, 8, 9, 10, 1, 11] {
     tab.visit("/?contest={contest}")
@@ -94,7 +93,7 @@ test "an eleventh contest drops the run that was last finished longest ago, but 
 
 test "a show that began before another tab set a best has no rival, and doesn't replace that run" {
   set_time_limit(20m)
-  (first, second) = (start_show(frame_rate: 4, contest: 5), start_show(frame_rate: 4, contest: 5))
+  (first, second) = (start_show(5), start_show(5))
   second.click("Pause")
   wait(193s)
   kept = first.stored(:local, "runs")
@@ -113,7 +112,7 @@ test "a show that began before another tab set a best has no rival, and doesn't 
 
 test "when two tabs finish at the same moment, the better show's run is kept" {
   set_time_limit(20m)
-  tabs = [start_show(frame_rate: 4, contest: 5), start_show(frame_rate: 4, contest: 5)]
+  tabs = [start_show(5), start_show(5)]
   hold_key(tabs[each(0, 1)], "left", 193s)
   tabs[1].close()
   expect tabs[0].stored(:local, "records") == `{"bests":[[5,3]]}` and has_rival(tabs[0])
@@ -123,7 +122,7 @@ test "when two tabs finish at the same moment, the better show's run is kept" {
 
 test "a show keeps its rival when the best moves on unheard, and the next has none" {
   set_time_limit(300s)
-  tab = open_with_rival()
+  tab = open_with_rival(untouched_game())
   tab.click("Start the show")
   tab.store(:local, "records", `{"bests":[[5,40]]}`, is_heard: false)
   wait(11s)
@@ -135,7 +134,7 @@ test "a show keeps its rival when the best moves on unheard, and the next has no
 
 test "runs that can't be read leave the best alone, and the next equal show is kept" {
   set_time_limit(300s)
-  tab = open_contest()
+  tab = open_contest(5)
   tab.store(:local, "records", `{"bests":[[5,3]]}`)
   cut_short = `{"kept":[{"seed":5,"catches":[1,2,3],"across":[350],"up":[0]}]}`
   tab.store(:local, "runs", each("nonsense", cut_short))
@@ -146,7 +145,7 @@ test "runs that can't be read leave the best alone, and the next equal show is k
 
 test "when storage is full, the show still ends, and the next has no rival" {
   set_time_limit(300s)
-  tab = open_contest()
+  tab = open_contest(5)
   tab.set_storage_full(true)
   play_show(tab, "Start the show")
   expect tab.is_visible("You caught 3 of 96 bouquets.")
@@ -156,7 +155,7 @@ test "when storage is full, the show still ends, and the next has no rival" {
 
 test "with room for a best but not for a run, the best is saved, and there's no rival" {
   set_time_limit(300s)
-  tab = open_contest()
+  tab = open_contest(5)
 
   // Chromium gives a site 5 MiB of characters.
   tab.store(:local, "ballast", "x".repeat(5 * 1024 * 1024 - 2000))
@@ -171,7 +170,7 @@ fn has_notice(tab: BrowserTab) -> Bool {
 }
 
 fn fail_to_save(answer: Str = "Dismiss") -> BrowserTab {
-  tab = open_contest()
+  tab = open_contest(5)
   tab.set_storage_full(true)
   play_show(tab, "Start the show")
   expect has_notice(tab)
@@ -185,7 +184,7 @@ test "after a failed save and another tab's show, the next show is saved beside 
   set_time_limit(10m)
   tab = fail_to_save()
   tab.set_storage_full(false)
-  other = start_show(frame_rate: 4, contest: 2)
+  other = start_show(2)
   wait(193s)
   other.close()
   play_show(tab, "Play again")
@@ -252,7 +251,7 @@ fn number_after(text: Str, words: Str) -> Int {
 test "whatever failed before, a show's best is saved or there's a notice, and no best is lost" {
   set_time_limit(15m)
   var rng = random.new(each(1, 2))
-  tab = open_contest()
+  tab = open_contest(5)
   tab.resize(640, 480)
   keep_game(tab, played(2, _ => Controls {}))
   var bests = Map<Int, Int>()
@@ -298,7 +297,7 @@ test "whatever failed before, a show's best is saved or there's a notice, and no
 
 test "with storage full, a show that the saved best already covers brings no notice" {
   set_time_limit(300s)
-  tab = open_with_rival()
+  tab = open_with_rival(untouched_game())
   tab.set_storage_full(true)
   play_show(tab, "Start the show")
   expect tab.is_visible("Your best here is 3.") and not has_notice(tab)

@@ -1,6 +1,6 @@
 // These read the words and numbers that the page paints on its canvas.
-import test_tabs { BrowserTab, css, open_tab, wait }
-import ./helpers { start_show }
+import test_tabs { css, wait }
+import ./helpers { open_contest, start_show }
 import ./paint/brush { Lettering, Pen }
 import ./rules/countries { Country }
 
@@ -42,7 +42,7 @@ fn columns(frame: [Writing], left: F64, place_width: F64) -> List<Text> {
 
 test "the first call's names, totals, tags, coin and axis read true" {
   set_time_limit(120s)
-  _ = start_show(frame_rate: 4)
+  _ = start_show(7)
   wait(5750ms)
   frame = read_frame()
   expect columns(frame, 48.0, 112.5) == [
@@ -109,17 +109,11 @@ fn painted_totals(written: [Writing]) -> List<List<Text>> {
 }
 
 // Each thing that's written is a round trip to the browser, and a small screen has the fewest.
-fn open_on_small_screen() -> BrowserTab {
-  tab = open_tab("/?contest=7")
-  tab.resize(390, 400)
-  tab.set_frame_rate(4)
-  tab
-}
+const small_window = (390, 400)
 
 test "every frame of a show has each bar's own total, and so does the closing chart" {
   set_time_limit(10m)
-  tab = open_on_small_screen()
-  tab.click("Start the show")
+  tab = start_show(7, window: small_window)
   start = Lettering.write.calls.size
 
   // Balladia's public is about to vote, so hearts recall its jury's 8 and 12. The coin has a 1,
@@ -138,7 +132,7 @@ test "every frame of a show has each bar's own total, and so does the closing ch
 
 test "a cheer from the rehearsal isn't painted over the show" {
   set_time_limit(120s)
-  tab = open_on_small_screen()
+  tab = open_contest(7, window: small_window)
 
   // The rehearsal's first twelve lands at 3.6 seconds, and throws Douze.
   wait(3750ms)
@@ -153,7 +147,7 @@ fn read_words() -> Text { in_order(read_frame().filter(it => it.x != 13.0)) }
 test "a game opens with the same words as on a fresh page, whichever game it replaces" {
   set_time_limit(300s)
   button = each("Start the show", "New contest", "Start over", "Leave")
-  tab = open_on_small_screen()
+  tab = open_contest(7, window: small_window)
   if button is "Start over" | "Leave" {
     // She waits on Marzipania for the first twelve.
     tab.click("Start the show")

@@ -6,7 +6,7 @@ import ./rules/countries { Country }
 with test_tabs
 
 test "the notebook gives nothing away until a jury's twelve has landed" {
-  tab = start_show(frame_rate: 5)
+  tab = start_show(7, frame_rate: 5)
   wait(9s)
   expect tab.count(css(".notes li"), showing: "not known yet") == 8
   wait(14s)
@@ -17,7 +17,7 @@ test "the notebook gives nothing away until a jury's twelve has landed" {
 }
 
 test "the map follows the voter, and draws only the awards that have landed" {
-  tab = start_show(frame_rate: 5)
+  tab = start_show(7, frame_rate: 5)
   wait(3400ms)
   expect tab.is_visible("Balladia borders Marzipania, San Tremolo and Discovia.")
   expect tab.count(css(".land.lit")) == 4 and tab.count(css(".route")) == 2
@@ -30,6 +30,6 @@ test "the map follows the voter, and draws only the awards that have landed" {
 }
 
 test "the map lists all four of Discovia's neighbors" {
-  tab = start_show(contest: 5)
+  tab = start_show(5, frame_rate: 20)
   expect tab.is_visible("Discovia borders Upper Yodel, Glitzerland, Balladia and Kazoostan.")
 }

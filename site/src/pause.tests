@@ -1,5 +1,5 @@
 // The table in the pause dialog. These are all in contest 5.
-import test_tabs { BoundingBox, BrowserTab, css, open_blank_tab, role, wait }
+import test_tabs { BoundingBox, BrowserTab, css, role, wait }
 import ./helpers {
   account_rows, calls_with, is_inside, keep_game, open_contest, open_with_rival, pace, saved_runs,
   standings,
@@ -23,7 +23,7 @@ fn headings(tab: BrowserTab) -> List<Text> { tab.texts(css("dialog th")) }
 
 test "a pause has the calls so far, which can't be chosen, and end up in the table after the show" {
   set_time_limit(300s)
-  tab = open_contest()
+  tab = open_contest(5)
   play_for(tab, "Start the show", 11s)
   expect tab.is_visible(role(:table, "Call by call"))
   expect headings(tab) == ["Call", "Its twelve", "Caught"]
@@ -57,7 +57,7 @@ test "a pause has the calls so far, which can't be chosen, and end up in the tab
 
 test "a twelve isn't named until it has landed" {
   set_time_limit(120s)
-  tab = open_contest()
+  tab = open_contest(5)
   play_for(tab, "Start the show", 0s)
   waiting: List<Text> = ["1 Discovia's jury to come 0", "Total 0 of 1 threw her 0"]
   expect account_rows(tab) == waiting
@@ -71,7 +71,7 @@ test "a twelve isn't named until it has landed" {
 
 test "the ghost's figures are its catches by the moment of the pause" {
   set_time_limit(120s)
-  tab = open_with_rival()
+  tab = open_with_rival(untouched_game())
   tab.set_frame_rate(10)
   play_for(tab, "Start the show", 9800ms, holding: "left")
   expect pace(tab) == "level"
@@ -85,7 +85,7 @@ test "the ghost's figures are its catches by the moment of the pause" {
 
 test "the Ghost column and the marks follow the switch, and starting over clears the table" {
   set_time_limit(120s)
-  tab = open_with_rival()
+  tab = open_with_rival(untouched_game())
   play_for(tab, "Start the show", 23s, holding: "left")
   raced: List<Text> = [
     "1 Discovia's jury Glitzerland no throw 0 worse 1",
@@ -112,7 +112,7 @@ test "the Ghost column and the marks follow the switch, and starting over clears
 test "P and Escape resume from every control of the dialog, and after a click on its table" {
   set_time_limit(180s)
   key = each("p", "escape")
-  tab = open_with_rival()
+  tab = open_with_rival(untouched_game())
   tab.resize(320, 320)
   play_for(tab, "Start the show", 50s)
   for tabs, control in ["Resume", "Start over", "Leave", role(:switch), css(scroller)] {
@@ -153,10 +153,7 @@ fn rows_in_view(tab: BrowserTab) -> List<Int> {
 
 test "the controls are in view in any window, and at 320 by 320 the keyboard reaches every row" {
   set_time_limit(300s)
-  tab = open_blank_tab()
-  if each(false, true) { tab.add_touch_screen() }
-  tab.visit("/?contest=5")
-  tab.set_frame_rate(4)
+  tab = open_contest(5, has_touch: each(false, true))
   keep_game(tab, untouched_game())
   tab.resize(320, 320)
   play_for(tab, "Start the show", 191s)

@@ -6,6 +6,7 @@ import ./helpers {
 }
 import ./paint/brush { gold }
 import ./rules/bouquets { hang_bouquets }
+import ./rules/whole_games { untouched_game }
 
 with test_tabs
 
@@ -35,7 +36,7 @@ fn saved_picture(tab: BrowserTab) -> List<u8> {
 
 test "the slider winds a call forward and back, and Save picture still gives the closing chart" {
   set_time_limit(300s)
-  tab = open_contest()
+  tab = open_contest(5)
   play_show(tab, "Start the show")
   wait(15s)
   (closing, results, runs) =
@@ -61,7 +62,7 @@ test "the slider winds a call forward and back, and Save picture still gives the
 
 test "a call plays once at the show's speed, from a key or a click anywhere on its row" {
   set_time_limit(300s)
-  tab = open_contest()
+  tab = open_contest(5)
   play_show(tab, "Start the show")
   tab.press_in(seventh_call, "enter")
   expect tab.value(slider) == "0" and tab.attribute(slider, "max") == "1440"
@@ -99,7 +100,7 @@ test "a call plays once at the show's speed, from a key or a click anywhere on i
 
 test "the slider stops a replay, its row starts it afresh, and none of it reaches the next show" {
   set_time_limit(300s)
-  tab = open_contest()
+  tab = open_contest(5)
   play_show(tab, "Start the show")
   tab.click(seventh_call)
   wait(3s)
@@ -128,7 +129,7 @@ fn points_on_line(tab: BrowserTab, place: F64, color: Str) -> Int {
 test "Douze draws a line for that call alone, and the ghost a dashed one if it's on" {
   set_time_limit(300s)
   (is_ghost_on, is_untouched) = each((true, false), (false, false), (false, true))
-  tab = open_with_rival()
+  tab = open_with_rival(untouched_game())
   if not is_ghost_on { tab.click("Ghost") }
   play_show(tab, "Start the show", holding: if is_untouched { none } else { "left" })
   tab.click(first_call)
@@ -150,7 +151,7 @@ test "Douze draws a line for that call alone, and the ghost a dashed one if it's
 
 test "with less motion, a replay waits at its start for the slider" {
   set_time_limit(180s)
-  tab = open_contest()
+  tab = open_contest(5)
   tab.set_reduced_motion(true)
   play_show(tab, "Start the show")
   tab.click(seventh_call)
@@ -164,7 +165,7 @@ test "with less motion, a replay waits at its start for the slider" {
 
 test "on a phone, choosing a row brings the stage and the slider into view" {
   set_time_limit(180s)
-  tab = open_contest()
+  tab = open_contest(5)
   play_show(tab, "Start the show")
   for (width, height) in [(320, 320), (390, 760), (667, 375)] {
     tab.resize(width, height)

@@ -57,7 +57,7 @@ test "a tie for first has one winner and one crown, and a sentence says why" {
     ),
     (42, "Kazoostan wins contest no. 42", "1 Kazoostan 88, 2 Balladia 67"),
   )
-  tab = start_show(frame_rate: 4, contest: contest)
+  tab = start_show(contest)
   wait(193s)
   expect tab.texts(css(".winner")) == [words]
   (entrants, totals) =
@@ -114,7 +114,7 @@ test "a ride along the floor isn't hidden by the final standings" {
   set_time_limit(180s)
 
   // Left alone, Douze is carried from the fourth place to the seventh on a bar that has no points.
-  tab = start_show(frame_rate: 4)
+  tab = start_show(7)
   wait(201s)
   traced = color_on_chart(tab, 5.3, 0.1, 132.0)
   tab.type("Retrace your journey", "0")
@@ -148,7 +148,7 @@ fn zigzag(tab: BrowserTab) {
 }
 
 fn zigzag_through_show(contest: Seed) -> BrowserTab {
-  tab = start_show(frame_rate: 4, contest: contest)
+  tab = start_show(contest)
   zigzag(tab)
   tab
 }
@@ -228,7 +228,7 @@ fn contrast(a: TestColor, b: TestColor) -> Int {
 test "the same keys give the same standings, catches and journey on a small, calm screen" {
   set_time_limit(300s)
   game = played(7, zigzagging)
-  tab = start_show(frame_rate: 4)
+  tab = start_show(7)
   tab.resize(568, 320)
   tab.set_reduced_motion(true)
   zigzag(tab)

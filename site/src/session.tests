@@ -1,12 +1,11 @@
 import test_tabs { css, open_tab, wait }
-import ./helpers { standings, start_show }
+import ./helpers { open_contest, standings, start_show }
 
 with test_tabs
 
 test "the rehearsal is another contest, and at its end it starts again and sets no record" {
   set_time_limit(180s)
-  tab = open_tab("/?contest=7")
-  tab.set_frame_rate(4)
+  tab = open_contest(7)
 
   // It's joined 54 seconds in, when contest 7 would have Discovia on 33.
   at_first = standings(tab)
@@ -20,7 +19,7 @@ test "the rehearsal is another contest, and at its end it starts again and sets 
 
 test "the show keeps the same time at any frame rate" {
   set_time_limit(180s)
-  tab = start_show(frame_rate: each(5, 60, 144))
+  tab = start_show(7, frame_rate: each(5, 60, 144))
 
   // The second award lands at 2.8 seconds.
   wait(2600ms)
@@ -30,7 +29,7 @@ test "the show keeps the same time at any frame rate" {
 }
 
 test "a page that stalls slows the show down, and skips no vote" {
-  tab = start_show(frame_rate: 1)
+  tab = start_show(7, frame_rate: 1)
 
   // Each frame counts for a quarter of a second, so only the first award has landed.
   wait(9s)
@@ -60,9 +59,7 @@ test "today's rehearsal doesn't give away tomorrow's contest of the day" {
   today.close()
 
   // A rehearsal is joined 54 seconds in.
-  tomorrow = open_tab("/?contest=20880")
-  tomorrow.set_frame_rate(4)
-  tomorrow.click("Start the show")
+  tomorrow = start_show(20_880)
   wait(54s)
   expect standings(tomorrow) != rehearsed
 }

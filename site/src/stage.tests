@@ -1,5 +1,5 @@
-import test_tabs { BrowserTab, TestColor, css, open_tab, wait }
-import ./helpers { color_on_chart, hex, standings, start_show }
+import test_tabs { BrowserTab, TestColor, css, wait }
+import ./helpers { color_on_chart, hex, open_contest, standings, start_show }
 import ./paint/brush { boards, chalk, gold }
 import ./paint/chart { Chart }
 import ./rules/bouquets { hang_bouquets }
@@ -10,7 +10,7 @@ with test_tabs
 
 test "each bar is painted at its place, in its color, and as tall as its total" {
   set_time_limit(120s)
-  tab = start_show(frame_rate: 4)
+  tab = start_show(7)
 
   // Two calls leave San Tremolo and Glitzerland tied, and San Tremolo got there first.
   wait(24500ms)
@@ -36,7 +36,7 @@ test "each bar is painted at its place, in its color, and as tall as its total" 
 }
 
 test "the total of a short bar is over Douze's head, in dark ink on the bar's own color" {
-  tab = start_show(frame_rate: 4, contest: 42)
+  tab = start_show(42)
   wait(3s)
   across_sign = List.filled_by(20, i => tab.color_at(css("canvas"), 94.0 + F64(i), 492.0))
   expect [across_sign[0], across_sign[19]].all(color => hex(color) == Country.glitzerland.color)
@@ -45,7 +45,7 @@ test "the total of a short bar is over Douze's head, in dark ink on the bar's ow
 
 test "two bars are painted on their way past each other, with Douze on hers" {
   set_time_limit(120s)
-  tab = start_show(frame_rate: 20)
+  tab = start_show(7, frame_rate: 20)
 
   // At 2.8 seconds Kazoostan gets 3 points. It slides from last place to first between 3 and 3.8
   // seconds, and pushes Glitzerland, where Douze stands, from fourth to fifth.
@@ -59,7 +59,7 @@ test "two bars are painted on their way past each other, with Douze on hers" {
 
 test "a twelve throws Douze through the bouquets, and they are counted" {
   set_time_limit(120s)
-  tab = start_show(frame_rate: 10)
+  tab = start_show(7, frame_rate: 10)
 
   // The axis needs this long to settle after the rehearsal, and no award has landed yet.
   wait(1500ms)
@@ -78,8 +78,7 @@ test "a twelve throws Douze through the bouquets, and they are counted" {
 }
 
 test "the rehearsal stands still for someone who prefers less motion, but the show doesn't" {
-  tab = open_tab("/?contest=7")
-  tab.set_frame_rate(4)
+  tab = open_contest(7)
   tab.set_reduced_motion(true)
   at_first = standings(tab)
   wait(5s)
@@ -91,7 +90,7 @@ test "the rehearsal stands still for someone who prefers less motion, but the sh
 
 test "the twelve waits above its voter, and then comes down on the bar that gets it" {
   set_time_limit(120s)
-  tab = start_show(frame_rate: 10)
+  tab = start_show(7, frame_rate: 10)
 
   // Balladia is last by now, and Marzipania is fifth.
   wait(8800ms)
@@ -108,7 +107,7 @@ fn has_coin_above(tab: BrowserTab, place: Int) -> Bool {
 
 test "the tags and hearts are painted beneath the right bars" {
   set_time_limit(180s)
-  tab = start_show(frame_rate: 4)
+  tab = start_show(7)
 
   // Balladia's public is about to vote. The order is DIS, KAZ, MAR, GLI, TRE, YOD, FJO and BAL.
   wait(109s)
@@ -119,7 +118,7 @@ test "the tags and hearts are painted beneath the right bars" {
 
 test "on a tablet, a heart isn't cut short by the next bar's plate" {
   set_time_limit(180s)
-  tab = start_show(frame_rate: 4)
+  tab = start_show(7)
   wait(109s)
   tab.resize(700, 600)
   wait(250ms)
@@ -133,7 +132,7 @@ test "on a tablet, a heart isn't cut short by the next bar's plate" {
 // Each plate hides whatever reaches onto it from the one beside it.
 test "at any width, the flag, name, heart and tag beneath a bar keep within its plate" {
   set_time_limit(300s)
-  tab = start_show(frame_rate: 4)
+  tab = start_show(7)
 
   // Balladia's public has given all five awards, and the bars are at rest.
   wait(119s)
@@ -169,10 +168,7 @@ fn colors_beneath(tab: BrowserTab, right: F64, down: F64) -> List<Text> {
 
 test "on a phone that's on its side, all of Douze is in view throughout a high throw" {
   set_time_limit(180s)
-  tab = open_tab("/?contest=7")
-  tab.resize(667, 300)
-  tab.set_frame_rate(10)
-  tab.click("Start the show")
+  tab = start_show(7, frame_rate: 10, window: (667, 300))
 
   // She waits on Marzipania, whose twelve throws her straight up at 9.6 seconds.
   tab.point_at(css("canvas"), 383.0, 50.0)
@@ -209,7 +205,7 @@ fn is_flower(color: TestColor) -> Bool { color.r > 170 }
 test "in a short window, all six bouquets are whole above a leader with 111 points" {
   set_time_limit(180s)
   (width, height) = each((667, 375), (568, 320))
-  tab = start_show(frame_rate: 4, contest: 40)
+  tab = start_show(40)
   tab.resize(width, height)
   wait(184s)
   expect standings(tab).starts_with("A bar chart: Marzipania 111,")
@@ -220,7 +216,7 @@ test "in a short window, all six bouquets are whole above a leader with 111 poin
 test "in any window, the bouquets are whole from when they're lowered until they're hoisted" {
   set_time_limit(10m)
   contest = each(7, 40)
-  tab = start_show(frame_rate: 4, contest: contest)
+  tab = start_show(contest)
   tab.set_reduced_motion(true)
   windows = [(320, 320), (1280, 800), (568, 320), (390, 760), (667, 375), (1100, 320), (900, 540)]
   var cut_off = List<(Int, Int, Int)>()

@@ -9,7 +9,7 @@ import ./paint/brush { Lettering, Pen }
 import ./paint/chart { Chart }
 import ./rules/countries { Country }
 import ./rules/mascot { Controls }
-import ./rules/whole_games { played }
+import ./rules/whole_games { played, untouched_game }
 
 with test_tabs, Transcript = Notepad {}, Lettering = NotingInk {}
 
@@ -83,7 +83,7 @@ fn is_in_plain_sight(tab: BrowserTab, total: Writing, size: F64, country: Countr
 }
 
 test "Douze doesn't hide the 1 of the bar that she stands on" {
-  tab = start_show(frame_rate: 4, contest: 42)
+  tab = start_show(42)
   wait(2750ms)
   total = total_of(read_frame(), :glitzerland)
   expect whereabouts(tab) == "standing on Glitzerland" and total.text == "1"
@@ -92,7 +92,7 @@ test "Douze doesn't hide the 1 of the bar that she stands on" {
 
 test "in a short window, Douze hides neither digit of a 14" {
   set_time_limit(20m)
-  tab = start_show(frame_rate: 4, contest: 40)
+  tab = start_show(40)
   tab.resize(667, 375)
   wait(183750ms)
   for (width, height) in [(667, 375), (568, 320)] {
@@ -130,7 +130,7 @@ fn faults_in_totals(tab: BrowserTab, chart: Chart) -> List<Text>? {
 // has totals of three digits. There's no confetti, since she prefers less motion.
 test "wherever Douze stands, in any window, her bar's total is in plain sight and she hides no other" {
   set_time_limit(20m)
-  tab = start_show(frame_rate: 4, contest: 40)
+  tab = start_show(40)
   tab.set_reduced_motion(true)
   windows = [(320, 320), (320, 568), (390, 760), (568, 320), (667, 375), (1280, 800)]
   var rng = random.new(1), faults = Map<Text, Int>(), looks = 0
@@ -155,7 +155,7 @@ test "wherever Douze stands, in any window, her bar's total is in plain sight an
 
 test "her total keeps still as she runs along its bar, turns back and hops" {
   set_time_limit(120s)
-  tab = start_show(frame_rate: 20, contest: 42)
+  tab = start_show(42, frame_rate: 20)
 
   // The axis has settled, and the next award lands at 7 seconds.
   wait(5750ms)
@@ -176,7 +176,7 @@ test "her total keeps still as she runs along its bar, turns back and hops" {
 test "the 0 of the bar that the ghost stands on is in plain sight" {
   set_time_limit(180s)
   (width, height) = each((1280, 800), (320, 320))
-  tab = open_with_rival()
+  tab = open_with_rival(untouched_game())
   tab.resize(width, height)
   tab.set_reduced_motion(true)
   tab.click("Start the show")
@@ -191,7 +191,7 @@ test "the 0 of the bar that the ghost stands on is in plain sight" {
 // The rival runs to and fro, so it crosses totals that are in their bars and over them.
 test "the ghost changes no pixel of any total that it passes" {
   set_time_limit(10m)
-  tabs = [open_contest(browser: "alone"), open_contest(browser: "haunted")]
+  tabs = [open_contest(5, browser: "alone"), open_contest(5, browser: "haunted")]
   keep_game(tabs[1], played(5, game => Controls {
     heading: if game.show.tick / 300 % 2 == 0 { 1.0 } else { -1.0 },
   }))

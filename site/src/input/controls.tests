@@ -1,6 +1,6 @@
 import random { Rng }
-import test_tabs { BrowserTab, css, open_blank_tab, wait }
-import ../helpers { hold_key, saved_runs, standings, start_show, whereabouts }
+import test_tabs { BrowserTab, css, wait }
+import ../helpers { hold_key, open_contest, saved_runs, standings, start_show, whereabouts }
 import ../rules/countries { Country }
 import ../rules/game { Game }
 
@@ -15,14 +15,14 @@ test "a key runs one way for as long as it's held" {
     ("right", "San Tremolo"),
     ("d", "San Tremolo"),
   )
-  tab = start_show()
+  tab = start_show(7, frame_rate: 20)
   hold_key(tab, key, 300ms)
   wait(800ms)
   expect whereabouts(tab) == "standing on {country}"
 }
 
 test "of two held keys the newer wins, and the older takes over when that's let go" {
-  tab = start_show()
+  tab = start_show(7, frame_rate: 20)
   tab.key_down("left")
   hold_key(tab, "right", 400ms)
   expect whereabouts(tab) == "standing on San Tremolo"
@@ -32,7 +32,7 @@ test "of two held keys the newer wins, and the older takes over when that's let 
 
 // This notice is Stet's own, and is outside the studio.
 test "with the focus on a notice, a key still steers, and Space presses Dismiss" {
-  tab = start_show()
+  tab = start_show(7, frame_rate: 20)
   tab.set_storage_full(true)
   tab.click("Sound")
   tab.focus("Dismiss")
@@ -45,7 +45,7 @@ test "with the focus on a notice, a key still steers, and Space presses Dismiss"
 test "one press is one hop, however long it's held" {
   set_time_limit(120s)
   key = each("space", "up", "w")
-  tab = start_show()
+  tab = start_show(7, frame_rate: 20)
   wait(100ms)
   tab.key_down(key)
   wait(300ms)
@@ -57,7 +57,7 @@ test "one press is one hop, however long it's held" {
 }
 
 test "Douze runs to a pointer that's held, and not to one that only hovers" {
-  tab = start_show()
+  tab = start_show(7, frame_rate: 20)
   tab.point_at(css("canvas"), 100.0, 300.0)
   wait(400ms)
   expect whereabouts(tab) == "standing on Glitzerland"
@@ -76,7 +76,7 @@ test "a key outranks the mouse, whichever went down first" {
   set_time_limit(120s)
   (presses, country) =
     each(("mouse", "Kazoostan"), ("mouse left", "Fjordania"), ("left mouse", "Fjordania"))
-  tab = start_show(contest: 5)
+  tab = start_show(5, frame_rate: 20)
   for press in presses.words() {
     if press == "mouse" { hold_mouse_at_right(tab) } else { tab.key_down(press) }
   }
@@ -87,7 +87,7 @@ test "a key outranks the mouse, whichever went down first" {
 
 test "the mouse takes over when the key is let go" {
   set_time_limit(120s)
-  tab = start_show(contest: 5)
+  tab = start_show(5, frame_rate: 20)
   hold_mouse_at_right(tab)
   hold_key(tab, "left", 1s)
   wait(4s)
@@ -97,14 +97,14 @@ test "the mouse takes over when the key is let go" {
 test "a key steers with Shift held, but not with Ctrl" {
   set_time_limit(120s)
   (modifier, key, country) = each(("shift", "a", "Fjordania"), ("ctrl", "left", "Glitzerland"))
-  tab = start_show(contest: 5)
+  tab = start_show(5, frame_rate: 20)
   tab.key_down(modifier)
   hold_key(tab, key, 1500ms)
   expect whereabouts(tab) == "standing on {country}"
 }
 
 test "when a second finger is lifted, Douze runs to the one that's still held" {
-  tab = start_show()
+  tab = start_show(7, frame_rate: 20)
   tab.finger_down(css("canvas"), 100.0, 300.0)
   tab.finger_down(css("canvas"), 900.0, 300.0, finger: 2)
   wait(100ms)
@@ -143,7 +143,7 @@ fn fumble(tab: BrowserTab, edit rng: Rng) -> List<Finger> {
 // The rounds share a tab, since opening one takes longer than a round does.
 test "Douze runs to the newest finger that's still held, wherever that has slid" {
   set_time_limit(300s)
-  tab = start_show(frame_rate: 4)
+  tab = start_show(7)
   var rng = random.new(1)
   for _ in 0..24 {
     held = fumble(tab, edit rng)
@@ -158,7 +158,7 @@ test "Douze runs to the newest finger that's still held, wherever that has slid"
 }
 
 test "a touch that's interrupted stops the run" {
-  tab = start_show()
+  tab = start_show(7, frame_rate: 20)
   tab.finger_down(css("canvas"), 900.0, 300.0)
   wait(300ms)
   tab.cancel_touch()
@@ -167,7 +167,7 @@ test "a touch that's interrupted stops the run" {
 }
 
 test "a key that's let go during a pause doesn't stick" {
-  tab = start_show()
+  tab = start_show(7, frame_rate: 20)
   tab.key_down("left")
   tab.press("p")
   tab.key_up("left")
@@ -177,10 +177,7 @@ test "a key that's let go during a pause doesn't stick" {
 }
 
 test "on a phone, one finger runs while another hops, and it all fits the screen" {
-  tab = open_blank_tab()
-  tab.add_touch_screen()
-  tab.resize(390, 760)
-  tab.visit("/?contest=7")
+  tab = open_contest(7, frame_rate: 60, window: (390, 760), has_touch: true)
   expect not tab.overflows_horizontally(css("html"))
   tab.tap("Start the show")
   tab.finger_down(css("canvas"), 270.0, 300.0)
@@ -193,26 +190,17 @@ test "on a phone, one finger runs while another hops, and it all fits the screen
   expect hop_button.y + hop_button.height <= 760.0 and not tab.overflows_horizontally(css("html"))
 }
 
-// This is half a second into contest 42.
-fn start_on_touch_screen() -> BrowserTab {
-  tab = open_blank_tab()
-  tab.add_touch_screen()
-  tab.visit("/?contest=42")
-  tab.set_frame_rate(20)
-  tab.tap("Start the show")
-  wait(500ms)
-  tab
-}
-
 test "Enter on the Hop button makes Douze hop" {
-  tab = start_on_touch_screen()
+  tab = start_show(42, frame_rate: 20, has_touch: true)
+  wait(500ms)
   tab.press_in("Hop", "enter")
   wait(200ms)
   expect whereabouts(tab) == "in the air"
 }
 
 test "a finger on Hop makes her hop as it goes down, and not as it lifts" {
-  tab = start_on_touch_screen()
+  tab = start_show(42, frame_rate: 20, has_touch: true)
+  wait(500ms)
   tab.finger_down("Hop", 10.0, 10.0)
   wait(200ms)
   expect whereabouts(tab) == "in the air"
@@ -256,7 +244,8 @@ fn let_go_of_hop(tab: BrowserTab, press: Press) {
 // Each press is held until she has landed, so that a second hop would show.
 test "one press of Hop is one hop, however it's made and whichever came before" {
   set_time_limit(300s)
-  tab = start_on_touch_screen()
+  tab = start_show(42, frame_rate: 20, has_touch: true)
+  wait(500ms)
   tab.set_frame_rate(4)
   var wrong = Set<(Press, Bool, Bool)>()
   for first in Press.all {
@@ -285,7 +274,7 @@ type Pausing = p | escape | buttons
 test "a key that's held through a pause steers on, as if there had been none" {
   set_time_limit(10m)
   pausing = each(Pausing.p, Pausing.escape, Pausing.buttons)
-  tab = start_show(contest: 5)
+  tab = start_show(5, frame_rate: 20)
   tab.key_down("left")
   wait(200ms)
   for button in ["Pause", "Resume"] {
@@ -303,7 +292,7 @@ test "a key that's held through a pause steers on, as if there had been none" {
 test "a key that goes down in a pause steers as that ends, unless it has been let go" {
   set_time_limit(120s)
   is_let_go = each(false, true)
-  tab = start_show(contest: 5)
+  tab = start_show(5, frame_rate: 20)
   wait(200ms)
   tab.press("p")
   tab.key_down("left")
@@ -346,7 +335,7 @@ fn toggle_a_key(tab: BrowserTab, edit held: List<Text>, edit rng: Rng) {
 test "whatever is pressed before, in and after pauses, the run is that of the same keys with none" {
   set_time_limit(10m)
   var rng = random.new(1), held = List<Text>(), game = Game(5)
-  tab = start_show(frame_rate: 4, contest: 5)
+  tab = start_show(5)
   while not game.show.is_over() {
     if rng.chance(0.5) { toggle_a_key(tab, edit held, edit rng) }
     hops = rng.chance(0.3)
@@ -374,7 +363,7 @@ test "whatever is pressed before, in and after pauses, the run is that of the sa
 }
 
 test "a key that's down as Start over ends a pause steers the new show" {
-  tab = start_show(contest: 5)
+  tab = start_show(5, frame_rate: 20)
   tab.press("p")
   tab.key_down("left")
   tab.click("Start over")
@@ -386,7 +375,7 @@ test "a key that's down as Start over ends a pause steers the new show" {
 test "a key that may have been let go in another window doesn't stick" {
   set_time_limit(180s)
   (is_pressed_in_pause, repeats) = (each(false, true), each(false, true))
-  tab = start_show(contest: 5)
+  tab = start_show(5, frame_rate: 20)
   if is_pressed_in_pause { tab.press("p") }
   tab.key_down("left")
   tab.hide()
@@ -400,7 +389,7 @@ test "a key that may have been let go in another window doesn't stick" {
 test "a finger or the mouse that's held through a pause steers on, unless it has been lifted" {
   set_time_limit(180s)
   (is_finger, is_lifted) = (each(false, true), each(false, true))
-  tab = start_show(contest: 5)
+  tab = start_show(5, frame_rate: 20)
   if is_finger {
     tab.finger_down(css("canvas"), 900.0, 300.0)
   } else {

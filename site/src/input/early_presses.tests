@@ -1,7 +1,7 @@
 // What a finger or the mouse presses as the results appear. These are all in contest 5.
 import random
 import test_tabs { BrowserTab, css, wait }
-import ../helpers { keep_game, middle, open_contest, open_contest_on_touch_screen }
+import ../helpers { keep_game, middle, open_contest }
 import ../rules/whole_games { untouched_game }
 
 with test_tabs
@@ -38,7 +38,7 @@ fn has_results(tab: BrowserTab) -> Bool {
 
 test "late taps where Hop was leave the results, and a later one opens a new contest" {
   set_time_limit(300s)
-  tab = open_contest_on_touch_screen(412, 780)
+  tab = open_contest(5, window: (412, 780), has_touch: true)
   tab.tap("Start the show")
   hop = middle(tab.bounding_box("Hop"))
   wait(192s)
@@ -56,7 +56,7 @@ test "late taps where Hop was leave the results, and a later one opens a new con
 
 test "an early tap works on Sound alone, and Play again takes one just after the second" {
   set_time_limit(300s)
-  tab = open_contest_on_touch_screen(412, 780)
+  tab = open_contest(5, window: (412, 780), has_touch: true)
   play_to_end(tab, "Start the show")
   wait(250ms)
   for button in ["Sound", "Play again", "New contest"] { tab.tap(button) }
@@ -70,8 +70,8 @@ test "an early tap works on Sound alone, and Play again takes one just after the
 test "late presses where the stage was leave the results, even one that lifts after the second" {
   set_time_limit(300s)
   pointer = each(Pointer.finger, Pointer.mouse)
-  tab = if pointer == :finger { open_contest_on_touch_screen(820, 1180) } else { open_contest() }
-  if pointer == :mouse { tab.resize(960, 1040) }
+  window = if pointer == :finger { (820, 1180) } else { (960, 1040) }
+  tab = open_contest(5, window: window, has_touch: pointer == :finger)
   at = (200.0, if pointer == :finger { 935.0 } else { 857.0 })
   play_to_end(tab, "Start the show")
   for (gap, hold) in [(400ms, 0ms), (500ms, 300ms)] {
@@ -103,7 +103,7 @@ fn all_of_results(tab: BrowserTab) -> (Text, Bool, Text?, Int) {
 test "no early press or drag on any control of the results does anything, and a later one does" {
   set_time_limit(300s)
   (width, height) = each((412, 780), (820, 1180), (1280, 1000))
-  tab = open_contest_on_touch_screen(width, height)
+  tab = open_contest(5, window: (width, height), has_touch: true)
   tab.set_reduced_motion(true)
   play_to_end(tab, "Start the show")
   (untouched, controls) = (all_of_results(tab), result_controls(tab, height))
@@ -147,7 +147,7 @@ fn drag_slider(tab: BrowserTab, pointer: Pointer) {
 test "an early press does nothing, wherever it went down and whenever it's lifted" {
   set_time_limit(10m)
   pointer = each(Pointer.finger, Pointer.mouse)
-  tab = open_contest_on_touch_screen(412, 780)
+  tab = open_contest(5, window: (412, 780), has_touch: true)
   tab.set_reduced_motion(true)
   keep_game(tab, untouched_game())
   play_to_end(tab, "Start the show")
@@ -173,7 +173,7 @@ test "an early press does nothing, wherever it went down and whenever it's lifte
 
 test "an early finger that's still down holds up neither the keyboard nor a later click" {
   set_time_limit(300s)
-  tab = open_contest()
+  tab = open_contest(5)
   play_to_end(tab, "Start the show")
   tab.finger_down("Play again", 10.0, 10.0)
   tab.press_in("1 Discovia's jury", "enter")
@@ -193,7 +193,7 @@ test "an early finger that's still down holds up neither the keyboard nor a late
 // On a phone, the notice comes up where Hop was.
 test "an early tap doesn't dismiss the notice of a best that couldn't be saved" {
   set_time_limit(300s)
-  tab = open_contest_on_touch_screen(412, 780)
+  tab = open_contest(5, window: (412, 780), has_touch: true)
   tab.set_storage_full(true)
   play_to_end(tab, "Start the show")
   wait(500ms)

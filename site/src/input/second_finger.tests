@@ -1,15 +1,13 @@
 // What a finger presses while another is down. These are all in contest 5.
 import test_tabs { BrowserTab, css, wait }
-import ../helpers { keep_game, middle, open_contest_on_touch_screen, whereabouts }
+import ../helpers { keep_game, middle, open_contest, start_show, whereabouts }
 import ../rules/whole_games { untouched_game }
 
 with test_tabs
 
 // The first finger steers to the left.
 fn steer_on_phone() -> BrowserTab {
-  tab = open_contest_on_touch_screen(390, 780)
-  tab.set_frame_rate(20)
-  tab.tap("Start the show")
+  tab = start_show(5, frame_rate: 20, window: (390, 780), has_touch: true)
   tab.finger_down(css("canvas"), 50.0, 300.0)
   tab
 }
@@ -59,7 +57,7 @@ const overlaps = [[1, 2, -2, -1], [1, 2, -1, -2], [2, 1, -2, -1], [2, 1, -1, -2]
 test "each control of a show or a pause answers a finger that has company as it does a lone one" {
   set_time_limit(10m)
   is_paused = each(false, true)
-  tab = open_contest_on_touch_screen(390, 780)
+  tab = open_contest(5, window: (390, 780), has_touch: true)
   keep_game(tab, untouched_game())
   start_afresh(tab, is_paused)
   (area, ground) = if is_paused { ("dialog", "dialog h2") } else { ("main", "canvas") }
