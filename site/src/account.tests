@@ -1,13 +1,13 @@
 import test_tabs { css, role }
-import ./helpers { account_rows, calls_with, open_contest, open_with_rival, play_show }
+import ./helpers { account_rows, calls_with, finish_show, open_with_rival, start_show }
 import ./rules/whole_games { untouched_game }
 
 with test_tabs
 
 test "a first show's account has sixteen calls and their totals, and no earlier run" {
   set_time_limit(180s)
-  tab = open_contest(5)
-  play_show(tab, "Start the show")
+  tab = start_show(5)
+  finish_show(tab)
   rows = account_rows(tab)
   expect tab.is_visible(role(:table, "Call by call")) and rows.size == 17
   expect tab.texts(css(".account th")) == ["Call", "Its twelve", "Caught"]
@@ -22,7 +22,8 @@ test "the account compares each call with the kept run, even with the ghost off,
   set_time_limit(180s)
   tab = open_with_rival(untouched_game())
   tab.click("Ghost")
-  play_show(tab, "Start the show", holding: "left")
+  tab.click("Start the show")
+  finish_show(tab, holding: "left")
   rows = account_rows(tab)
   expect tab.texts(css(".account th")) == ["Call", "Its twelve", "Caught", "Ghost"]
   expect rows[0] == "1 Discovia's jury Glitzerland no throw 0 worse 1"

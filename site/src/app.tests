@@ -1,6 +1,6 @@
 import test_tabs { BoundingBox, BrowserTab, css, open_tab, role, wait }
 import ./helpers {
-  calls_with, is_inside, keep_game, open_contest, pace, play_show, standings, start_show,
+  calls_with, finish_show, is_inside, keep_game, open_contest, pace, standings, start_show,
 }
 import ./rules/autopilot { autopilot }
 import ./rules/whole_games { played }
@@ -70,12 +70,17 @@ test "only a fresh press of P or Escape, with no command key, begins or ends a p
 test "P and Escape open no pause on the opening screen, or in the results" {
   set_time_limit(180s)
   tab = open_contest(5)
-  for button in ["Start the show", "Play again"] {
-    if button == "Play again" { play_show(tab, "Start the show") }
-    for key in ["p", "escape"] {
-      tab.press(key)
-      expect not tab.is_visible(role(:dialog)) and tab.is_visible(button)
-    }
+  expect_no_pause(tab)
+  tab.click("Start the show")
+  finish_show(tab)
+  expect_no_pause(tab)
+  expect tab.is_visible("Play again")
+}
+
+fn expect_no_pause(tab: BrowserTab) {
+  for key in ["p", "escape"] {
+    tab.press(key)
+    expect not tab.is_visible(role(:dialog)) and tab.is_visible("New contest")
   }
 }
 
@@ -157,7 +162,7 @@ test "in any window from 320 by 320, no control is cut off, and all that's used 
     expect sizes_that_cut_off(tab, is_playing: true, widths: [320, 640]) == []
   }
 
-  wait(13s)
+  finish_show(tab, from: 180s)
   expect tab.is_visible("Play again") and sizes_that_cut_off(tab, is_playing: false) == []
   tab.tap("{calls_with(tab, "San Tremolo's public")[0]} San Tremolo's public")
   wait(12s)

@@ -1,6 +1,6 @@
 // What the page does for someone who prefers less motion.
 import test_tabs { BrowserTab, css, wait }
-import ./helpers { hex, hold_key, picture, start_show }
+import ./helpers { finish_show, hex, hold_key, picture, show_time, start_show }
 import ./paint/chart { Chart }
 import ./rules/countries { Country }
 
@@ -14,16 +14,11 @@ fn stays_the_same(tab: BrowserTab) -> Bool {
   picture(tab) == at_first
 }
 
-fn wait_for_closing_chart(tab: BrowserTab) {
-  while not tab.is_visible(slider) { wait(250ms) }
-}
-
 test "with less motion, the closing chart has the whole journey at once, and its slider works" {
   set_time_limit(180s)
   tab = start_show(21)
   tab.set_reduced_motion(true)
-  wait(191s)
-  wait_for_closing_chart(tab)
+  finish_show(tab, linger: 0s)
   expect tab.value(slider) == "23040"
   first_frame = picture(tab)
   expect stays_the_same(tab)
@@ -38,8 +33,7 @@ test "with less motion, the closing chart has the whole journey at once, and its
 test "for everyone else, the journey unrolls for eight seconds" {
   set_time_limit(180s)
   tab = start_show(21)
-  wait(191s)
-  wait_for_closing_chart(tab)
+  finish_show(tab, linger: 0s)
   expect tab.value(slider) == "0" and not stays_the_same(tab)
   wait(2s)
   expect tab.value(slider) == "11520"
@@ -65,8 +59,8 @@ test "with less motion, nothing on the stage moves by itself, except during the 
   var restless = List<Text>()
 
   // She rides the leader, so her highest throw comes late and is far above the bars.
-  hold_key(tab, "left", 191s)
-  wait_for_closing_chart(tab)
+  hold_key(tab, "left", show_time - 1s)
+  finish_show(tab, from: show_time - 1s, linger: 0s)
   if not stays_the_same(tab) { restless.push("the closing chart") }
   top = top_of_winner(tab)
   for tick in ["0", "21432", "11520"] {
@@ -89,7 +83,7 @@ test "with less motion, nothing on the stage moves by itself, except during the 
 test "asking for less motion ends an unrolling that has begun" {
   set_time_limit(180s)
   tab = start_show(7)
-  wait(194s)
+  finish_show(tab, linger: 2s)
   tab.set_reduced_motion(true)
   wait(500ms)
   expect tab.value(slider) == "23040" and stays_the_same(tab)

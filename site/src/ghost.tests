@@ -1,8 +1,8 @@
 // What the ghost does on the stage. These are all in contest 5.
 import test_tabs { BrowserTab, TestColor, css, wait }
 import ./helpers {
-  account_rows, calls_with, color_on_chart, ghost_whereabouts, hex, keep_game, open_contest,
-  open_with_rival, pace, play_show, saved_runs, standings,
+  account_rows, calls_with, color_on_chart, finish_show, frame_time, ghost_whereabouts, hex,
+  keep_game, open_contest, open_with_rival, pace, saved_runs, show_time, standings, start_show,
 }
 import ./rules/autopilot { autopilot }
 import ./rules/whole_games { played, untouched_game }
@@ -72,17 +72,18 @@ test "the ghost stops in a pause, starts over with the show, and isn't in the re
 
 test "an equal show doesn't replace the ghost, and a better one does" {
   set_time_limit(10m)
-  tab = open_contest(5)
-  play_show(tab, "Start the show", holding: "right")
+  tab = start_show(5)
+  finish_show(tab, holding: "right")
   expect tab.is_visible("You caught 0 of 96 bouquets.")
-  play_show(tab, "Play again", holding: "left")
+  tab.click("Play again")
+  finish_show(tab, holding: "left")
   expect tab.is_visible("You caught 0 of 96 bouquets.")
   tab.click("Play again")
   wait(8s)
   expect has_ghost_at(tab, 7.85, 0.0, 84.0)
   wait(3s)
   expect pace(tab) == "1 ahead"
-  wait(182s)
+  finish_show(tab, from: 11s)
   expect account_rows(tab).last() == "Total 4 of 16 threw her 3 0"
   expect calls_with(tab, "better") == [1, 2, 7] and calls_with(tab, "worse") == []
   tab.click("Play again")
@@ -100,7 +101,7 @@ test "the same play keeps level with its ghost on every frame" {
   // It's behind her, so her head is as yellow as ever.
   expect ghost_whereabouts(tab) == "standing on Glitzerland"
   expect hex(color_on_chart(tab, 3.5, 4.2, 76.0)) == "#ffe14a"
-  always(() => pace(tab) == "level", () => wait(190250ms))
+  always(() => pace(tab) == "level", () => wait(show_time - 1500ms - frame_time))
   wait(1s)
   expect tab.is_visible("You caught 3 of 96 bouquets.")
 }
@@ -111,9 +112,9 @@ test "a ghost that reaches most of the bouquets first changes no vote, catch or 
   tab = open_with_rival(played(5, autopilot))
   tab.click("Start the show")
   tab.store(:local, "records", none)
-  wait(191s)
+  wait(show_time - 1s)
   expect (pace(tab) else "").ends_with(" behind")
-  wait(2s)
+  finish_show(tab, from: show_time - 1s)
   expect standings(tab).starts_with("A bar chart: Discovia 89, Glitzerland 83, Marzipania 64,")
   expect tab.stored(:local, "runs") == saved_runs(untouched_game())
 }

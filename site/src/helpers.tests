@@ -1,13 +1,16 @@
 import json
 import test_tabs { BoundingBox, BrowserTab, TestColor, css, open_blank_tab, wait }
+import ./rules/contest { Seed }
 import ./rules/game { Game }
 import ./rules/records { Records }
 import ./rules/run { Run }
 import ./rules/runs { Runs }
-import ./rules/contest { Seed }
 
 // A low frame rate makes a test quicker, and at this one the show still keeps its time.
 const lowest_frame_rate = 4
+pub const frame_time = 1s / lowest_frame_rate
+
+pub const show_time = 192s
 
 pub fn open_contest(
   number: Seed,
@@ -35,10 +38,21 @@ pub fn start_show(
   tab
 }
 
-// Presses the button that starts a show, and plays to its end with a key held, or else untouched.
-pub fn play_show(tab: BrowserTab, button: Str, holding: Str? = none) {
-  tab.click(button)
-  if holding is some(key) { hold_key(tab, key, 193s) } else { wait(193s) }
+// Plays a show that's `from` its start to its end, with a key held or else untouched. It then
+// lingers on the results, which take no presses for their first second.
+pub fn finish_show(
+  tab: BrowserTab,
+  from: Duration = 0s,
+  holding: Str? = none,
+  linger: Duration = 1s,
+) {
+  if holding is some(key) { tab.key_down(key) }
+  wait(show_time - from - frame_time)
+  expect tab.is_visible("Pause")
+  wait(frame_time)
+  expect tab.is_visible("Play again")
+  wait(linger)
+  if holding is some(key) { tab.key_up(key) }
 }
 
 // This is what the page saves for a first game, as keeping.tests shows.
@@ -87,22 +101,14 @@ pub fn whereabouts(tab: BrowserTab) -> Text {
   (tab.name_of(css("canvas")).cut_text("Douze is ").1 else "").replace(".", "")
 }
 
-// Waits on Marzipania, whose twelve throws Douze through the three highest bouquets of the first
-// call.
-fn ride_first_twelve(tab: BrowserTab) {
+// Plays contest 7 from its start. Douze waits on Marzipania, whose twelve throws her through the
+// three highest bouquets of the first call. Then Left keeps her at the edge of the leading bar.
+pub fn ride_the_leader(tab: BrowserTab) {
   tab.point_at(css("canvas"), 520.0, 300.0)
   tab.pointer_down()
   wait(12s)
   tab.pointer_up()
-}
-
-// After that, Left is held to the end, which keeps her at the edge of whichever bar is leading.
-pub fn finish_show(records: Str? = none) -> BrowserTab {
-  tab = start_show(7)
-  tab.store(:local, "records", records)
-  ride_first_twelve(tab)
-  hold_key(tab, "left", 181s)
-  tab
+  finish_show(tab, from: 12s, holding: "left")
 }
 
 // Reads the canvas at a place and a number of points, when `ceiling` is the top of its axis.

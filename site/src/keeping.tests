@@ -5,7 +5,8 @@ import random
 import sha256 { sha256 }
 import test_tabs { BrowserTab, css, wait }
 import ./helpers {
-  hold_key, keep_game, open_contest, open_with_rival, pace, play_show, saved_runs, start_show,
+  finish_show, frame_time, hold_key, keep_game, open_contest, open_with_rival, pace, saved_runs,
+  show_time, start_show,
 }
 import ./rules/contest { Seed }
 import ./rules/mascot { Controls }
@@ -27,7 +28,7 @@ test "a first show has no pace, and is kept through a reload and a worse show" {
   wait(11s)
   expect tab.texts(css(".score")) == ["1 bouquet"] and pace(tab) is none
   expect tab.stored(:local, "runs") is none
-  wait(182s)
+  finish_show(tab, from: 11s)
   kept = tab.stored(:local, "runs")
   tab.reload()
   expect pace(tab) is none
@@ -39,7 +40,7 @@ test "a first show has no pace, and is kept through a reload and a worse show" {
   })
 
   expect paces == ["level", "1 behind", "2 behind", "3 behind"]
-  wait(110s)
+  finish_show(tab, from: 83s)
   expect tab.is_visible("Your best here is 3.")
   expect kept == saved_runs(untouched_game()) and tab.stored(:local, "runs") == kept
 }
@@ -49,8 +50,8 @@ const untouched_digest = "a4ab237ce3669e928c5210e4297fcc651345f293e78784bebbfcaa
 
 test "an untouched show saves what it always has, and a page that's opened with that races it" {
   set_time_limit(300s)
-  first = open_contest(5)
-  play_show(first, "Start the show")
+  first = start_show(5)
+  finish_show(first)
   expect first.texts(css(".verdict")) == ["Stagehand You caught 3 of 96 bouquets."]
   expect first.is_visible("Discovia wins contest no. 5")
   expect first.texts(css(".standings tbody td:last-child"))[0] == "89"
@@ -63,17 +64,18 @@ test "an untouched show saves what it always has, and a page that's opened with 
   tab.store(:local, "runs", runs)
   expect tab.is_visible("Your best here is 3 bouquets.") and tab.is_checked("Ghost")
   tab.click("Start the show")
-  always(() => pace(tab) == "level", () => wait(191750ms))
+  always(() => pace(tab) == "level", () => wait(show_time - frame_time))
 }
 
 test "a best from before there were runs stays, and gets one when it's equaled" {
   set_time_limit(300s)
   tab = open_contest(5)
   tab.store(:local, "records", `{"bests":[[5,3]]}`)
-  play_show(tab, "Start the show", holding: "left")
+  tab.click("Start the show")
+  finish_show(tab, holding: "left")
   expect tab.is_visible("Your best here is 3.") and tab.stored(:local, "runs") == `{"kept":[]}`
   expect not has_rival(tab)
-  wait(193s)
+  finish_show(tab)
   expect tab.stored(:local, "records") == `{"bests":[[5,3]]}` and has_rival(tab)
 }
 
@@ -83,7 +85,8 @@ test "an eleventh contest drops the run that was last finished longest ago, but 
   tab.resize(320, 320)
   for contest in [1, 2, 3, 4, 5, 6, 7, 8, 9, 10, 1, 11] {
     tab.visit("/?contest={contest}")
-    play_show(tab, "Start the show")
+    tab.click("Start the show")
+    finish_show(tab)
   }
 
   expect List.filled_by(11, i => i + 1).filter(contest => not has_rival(tab, contest)) == [2]
@@ -95,12 +98,12 @@ test "a show that began before another tab set a best has no rival, and doesn't 
   set_time_limit(20m)
   (first, second) = (start_show(5), start_show(5))
   second.click("Pause")
-  wait(193s)
+  finish_show(first)
   kept = first.stored(:local, "runs")
   second.click("Resume")
   hold_key(second, "left", 100s)
   expect pace(second) is none
-  hold_key(second, "left", 93s)
+  finish_show(second, from: 100s, holding: "left")
   expect second.is_visible("You caught 0 of 96 bouquets.") and second.stored(:local, "runs") == kept
   for tab in [first, second] {
     tab.reload()
@@ -113,7 +116,7 @@ test "a show that began before another tab set a best has no rival, and doesn't 
 test "when two tabs finish at the same moment, the better show's run is kept" {
   set_time_limit(20m)
   tabs = [start_show(5), start_show(5)]
-  hold_key(tabs[each(0, 1)], "left", 193s)
+  finish_show(tabs[each(0, 1)], holding: "left")
   tabs[1].close()
   expect tabs[0].stored(:local, "records") == `{"bests":[[5,3]]}` and has_rival(tabs[0])
   wait(83s)
@@ -139,7 +142,7 @@ test "runs that can't be read leave the best alone, and the next equal show is k
   cut_short = `{"kept":[{"seed":5,"catches":[1,2,3],"across":[350],"up":[0]}]}`
   tab.store(:local, "runs", each("nonsense", cut_short))
   expect tab.is_visible("Your best here is 3 bouquets.") and not has_rival(tab)
-  wait(193s)
+  finish_show(tab)
   expect tab.is_visible("Your best here is 3.") and has_rival(tab)
 }
 
@@ -147,7 +150,8 @@ test "when storage is full, the show still ends, and the next has no rival" {
   set_time_limit(300s)
   tab = open_contest(5)
   tab.set_storage_full(true)
-  play_show(tab, "Start the show")
+  tab.click("Start the show")
+  finish_show(tab)
   expect tab.is_visible("You caught 3 of 96 bouquets.")
   tab.click("Play again")
   expect pace(tab) is none
@@ -159,7 +163,8 @@ test "with room for a best but not for a run, the best is saved, and there's no 
 
   // Chromium gives a site 5 MiB of characters.
   tab.store(:local, "ballast", "x".repeat(5 * 1024 * 1024 - 2000))
-  play_show(tab, "Start the show")
+  tab.click("Start the show")
+  finish_show(tab)
   expect tab.stored(:local, "records") == `{"bests":[[5,3]]}`
   tab.click("Play again")
   expect pace(tab) is none and not has_rival(tab)
@@ -172,7 +177,8 @@ fn has_notice(tab: BrowserTab) -> Bool {
 fn fail_to_save(answer: Str = "Dismiss") -> BrowserTab {
   tab = open_contest(5)
   tab.set_storage_full(true)
-  play_show(tab, "Start the show")
+  tab.click("Start the show")
+  finish_show(tab)
   expect has_notice(tab)
   tab.click(answer)
   wait(1s)
@@ -185,9 +191,10 @@ test "after a failed save and another tab's show, the next show is saved beside 
   tab = fail_to_save()
   tab.set_storage_full(false)
   other = start_show(2)
-  wait(193s)
+  finish_show(other)
   other.close()
-  play_show(tab, "Play again")
+  tab.click("Play again")
+  finish_show(tab)
   expect not has_notice(tab)
   for (contest, best) in [(5, 3), (2, 2)] {
     tab.visit("/?contest={contest}")
@@ -198,7 +205,8 @@ test "after a failed save and another tab's show, the next show is saved beside 
 test "a second show that can't be saved brings the notice back" {
   set_time_limit(300s)
   tab = fail_to_save()
-  play_show(tab, "Play again")
+  tab.click("Play again")
+  finish_show(tab)
   expect has_notice(tab)
 }
 
@@ -207,7 +215,7 @@ test "a best that couldn't be saved counts in its tab, and is saved later withou
   tab = fail_to_save(answer: "OK")
   tab.click("Play again")
   expect pace(tab) is none
-  hold_key(tab, "left", 193s)
+  finish_show(tab, holding: "left")
   expect tab.texts(css(".verdict"))
     == ["Nul points You caught 0 of 96 bouquets. Your best here is 3."]
   expect has_notice(tab)
@@ -215,7 +223,8 @@ test "a best that couldn't be saved counts in its tab, and is saved later withou
 
   expect tab.is_visible("Your best here is 3 bouquets.") and not tab.is_visible("Ghost")
   tab.set_storage_full(false)
-  play_show(tab, "Start the show", holding: "left")
+  tab.click("Start the show")
+  finish_show(tab, holding: "left")
   expect not has_notice(tab)
   tab.reload()
   expect tab.is_visible("Your best here is 3 bouquets.") and not tab.is_visible("Ghost")
@@ -277,7 +286,7 @@ test "whatever failed before, a show's best is saved or there's a notice, and no
       if tab.is_visible("Play again") { "Play again" } else { "Start the show" },
       "enter",
     )
-    if rng.chance(0.5) { hold_key(tab, "left", 193s) } else { wait(193s) }
+    finish_show(tab, holding: if rng.chance(0.5) { "left" } else { none })
     contest = Seed(number_after(tab.address(), "="))
     score = number_after(tab.texts(css(".verdict"))[0], "You caught ")
     best = max(score, bests.get(contest) else 0)
@@ -299,6 +308,7 @@ test "with storage full, a show that the saved best already covers brings no not
   set_time_limit(300s)
   tab = open_with_rival(untouched_game())
   tab.set_storage_full(true)
-  play_show(tab, "Start the show")
+  tab.click("Start the show")
+  finish_show(tab)
   expect tab.is_visible("Your best here is 3.") and not has_notice(tab)
 }

@@ -2,7 +2,7 @@
 import test_tabs { BoundingBox, BrowserTab, css, role, wait }
 import ./helpers {
   account_rows, calls_with, is_inside, keep_game, open_contest, open_with_rival, pace, saved_runs,
-  standings,
+  show_time, standings,
 }
 import ./rules/whole_games { untouched_game }
 
@@ -156,7 +156,7 @@ test "the controls are in view in any window, and at 320 by 320 the keyboard rea
   tab = open_contest(5, has_touch: each(false, true))
   keep_game(tab, untouched_game())
   tab.resize(320, 320)
-  play_for(tab, "Start the show", 191s)
+  play_for(tab, "Start the show", show_time - 1s)
   expect tab.is_focused("Resume") and are_controls_in_view(tab, 320, 320)
   expect account_rows(tab).last() == "Total 4 of 16 threw her 3 3"
   expect calls_with(tab, "better") == [] and calls_with(tab, "worse") == []

@@ -1,8 +1,8 @@
 // Replays of a call, which are all of contest 5.
 import test_tabs { BrowserTab, becomes_true, css, wait }
 import ./helpers {
-  account_rows, color_on_chart, ghost_whereabouts, hex, open_contest, open_with_rival, pace,
-  picture, play_show, standings, whereabouts,
+  account_rows, color_on_chart, finish_show, ghost_whereabouts, hex, open_contest, open_with_rival,
+  pace, picture, standings, start_show, whereabouts,
 }
 import ./paint/brush { gold }
 import ./rules/bouquets { hang_bouquets }
@@ -36,8 +36,8 @@ fn saved_picture(tab: BrowserTab) -> List<u8> {
 
 test "the slider winds a call forward and back, and Save picture still gives the closing chart" {
   set_time_limit(300s)
-  tab = open_contest(5)
-  play_show(tab, "Start the show")
+  tab = start_show(5)
+  finish_show(tab)
   wait(15s)
   (closing, results, runs) =
     (saved_picture(tab), tab.texts(css(".panel")), tab.stored(:local, "runs"))
@@ -62,8 +62,8 @@ test "the slider winds a call forward and back, and Save picture still gives the
 
 test "a call plays once at the show's speed, from a key or a click anywhere on its row" {
   set_time_limit(300s)
-  tab = open_contest(5)
-  play_show(tab, "Start the show")
+  tab = start_show(5)
+  finish_show(tab)
   tab.press_in(seventh_call, "enter")
   expect tab.value(slider) == "0" and tab.attribute(slider, "max") == "1440"
   expect tab.is_focused(seventh_call) and tab.attribute(seventh_call, "aria-current") == "true"
@@ -88,7 +88,8 @@ test "a call plays once at the show's speed, from a key or a click anywhere on i
 
   // The next show has its own replays.
   tab.click(first_call)
-  play_show(tab, "Play again", holding: "left")
+  tab.click("Play again")
+  finish_show(tab, holding: "left")
   expect not tab.is_visible("Whole show")
   tab.click(seventh_call)
   slide_to(tab, 9s)
@@ -100,8 +101,8 @@ test "a call plays once at the show's speed, from a key or a click anywhere on i
 
 test "the slider stops a replay, its row starts it afresh, and none of it reaches the next show" {
   set_time_limit(300s)
-  tab = open_contest(5)
-  play_show(tab, "Start the show")
+  tab = start_show(5)
+  finish_show(tab)
   tab.click(seventh_call)
   wait(3s)
   slide_to(tab, 5s)
@@ -131,7 +132,8 @@ test "Douze draws a line for that call alone, and the ghost a dashed one if it's
   (is_ghost_on, is_untouched) = each((true, false), (false, false), (false, true))
   tab = open_with_rival(untouched_game())
   if not is_ghost_on { tab.click("Ghost") }
-  play_show(tab, "Start the show", holding: if is_untouched { none } else { "left" })
+  tab.click("Start the show")
+  finish_show(tab, holding: if is_untouched { none } else { "left" })
   tab.click(first_call)
   slide_to(tab, 9s)
   expect points_on_line(tab, 6.5, gold) == 0 and points_on_line(tab, 6.5, "#e4f1ff") == 0
@@ -153,7 +155,8 @@ test "with less motion, a replay waits at its start for the slider" {
   set_time_limit(180s)
   tab = open_contest(5)
   tab.set_reduced_motion(true)
-  play_show(tab, "Start the show")
+  tab.click("Start the show")
+  finish_show(tab)
   tab.click(seventh_call)
   wait(250ms)
   at_first = picture(tab)
@@ -165,8 +168,8 @@ test "with less motion, a replay waits at its start for the slider" {
 
 test "on a phone, choosing a row brings the stage and the slider into view" {
   set_time_limit(180s)
-  tab = open_contest(5)
-  play_show(tab, "Start the show")
+  tab = start_show(5)
+  finish_show(tab)
   for (width, height) in [(320, 320), (390, 760), (667, 375)] {
     tab.resize(width, height)
     tab.hover("16 Marzipania's public")

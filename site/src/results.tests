@@ -1,5 +1,5 @@
 import test_tabs { BrowserTab, TestColor, css, wait }
-import ./helpers { color_on_chart, finish_show, hex, hold_key, start_show }
+import ./helpers { color_on_chart, finish_show, hex, hold_key, ride_the_leader, start_show }
 import ./rules/contest { Seed }
 import ./rules/game { Game }
 import ./rules/journey { Spot }
@@ -11,7 +11,8 @@ with test_tabs
 
 test "the results list the standings and the player's figures" {
   set_time_limit(180s)
-  tab = finish_show()
+  tab = start_show(7)
+  ride_the_leader(tab)
   expect tab.is_visible("Discovia wins contest no. 7")
 
   // These were added up by hand from the sixteen ballots.
@@ -58,7 +59,7 @@ test "a tie for first has one winner and one crown, and a sentence says why" {
     (42, "Kazoostan wins contest no. 42", "1 Kazoostan 88, 2 Balladia 67"),
   )
   tab = start_show(contest)
-  wait(193s)
+  finish_show(tab)
   expect tab.texts(css(".winner")) == [words]
   (entrants, totals) =
     (tab.texts(css(".entrant")), tab.texts(css(".standings tbody td:last-child")))
@@ -76,7 +77,8 @@ fn has_crown(tab: BrowserTab, place: Int) -> Bool {
 
 test "the closing chart traces the journey over the standings, as far as the slider says" {
   set_time_limit(180s)
-  tab = finish_show()
+  tab = start_show(7)
+  ride_the_leader(tab)
   wait(8s)
   ceiling = 185.3 * 1.2
   expect tab.texts(css(".retrace p")) == ["Call 16, Fjordania's public: 3 bouquets so far"]
@@ -115,7 +117,7 @@ test "a ride along the floor isn't hidden by the final standings" {
 
   // Left alone, Douze is carried from the fourth place to the seventh on a bar that has no points.
   tab = start_show(7)
-  wait(201s)
+  finish_show(tab, linger: 9s)
   traced = color_on_chart(tab, 5.3, 0.1, 132.0)
   tab.type("Retrace your journey", "0")
   wait(250ms)

@@ -1,11 +1,13 @@
 import test_tabs { becomes_true }
-import ./helpers { finish_show }
+import ./helpers { ride_the_leader, start_show }
 
 with test_tabs
 
 test "a better score is kept beside the other contests', and the game can be shared" {
   set_time_limit(180s)
-  tab = finish_show(records: `{"bests":[[7,2],[8,40]]}`)
+  tab = start_show(7)
+  tab.store(:local, "records", `{"bests":[[7,2],[8,40]]}`)
+  ride_the_leader(tab)
   expect tab.is_visible("That beats your best of 2!")
   expect tab.stored(:local, "records") == `{"bests":[[7,3],[8,40]]}`
   tab.click("Copy link")
@@ -20,7 +22,9 @@ test "a better score is kept beside the other contests', and the game can be sha
 
 test "a worse score leaves the best alone" {
   set_time_limit(180s)
-  tab = finish_show(records: `{"bests":[[7,40]]}`)
+  tab = start_show(7)
+  tab.store(:local, "records", `{"bests":[[7,40]]}`)
+  ride_the_leader(tab)
   expect tab.is_visible("Your best here is 40.")
   tab.reload()
   expect tab.is_visible("Your best here is 40 bouquets.")

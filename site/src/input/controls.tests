@@ -1,6 +1,8 @@
 import random { Rng }
 import test_tabs { BrowserTab, css, wait }
-import ../helpers { hold_key, open_contest, saved_runs, standings, start_show, whereabouts }
+import ../helpers {
+  finish_show, hold_key, open_contest, saved_runs, standings, start_show, whereabouts,
+}
 import ../rules/countries { Country }
 import ../rules/game { Game }
 
@@ -284,7 +286,7 @@ test "a key that's held through a pause steers on, as if there had been none" {
   wait(1300ms)
   expect whereabouts(tab) == "standing on Fjordania"
   tab.set_frame_rate(4)
-  wait(191s)
+  finish_show(tab, from: 1500ms)
   expect tab.is_visible("You caught 0 of 96 bouquets.")
   expect tab.texts(css(".figures dd")) == ["3", "1 of 16", "153 pts"]
 }

@@ -1,7 +1,7 @@
 // What a finger or the mouse presses as the results appear. These are all in contest 5.
 import random
 import test_tabs { BrowserTab, css, wait }
-import ../helpers { keep_game, middle, open_contest }
+import ../helpers { finish_show, keep_game, middle, open_contest, show_time, start_show }
 import ../rules/whole_games { untouched_game }
 
 with test_tabs
@@ -21,15 +21,6 @@ fn lift(tab: BrowserTab, pointer: Pointer) {
   if pointer == :finger { tab.finger_up() } else { tab.pointer_up() }
 }
 
-// The results come with the frame that ends this wait.
-fn play_to_end(tab: BrowserTab, button: Str) {
-  tab.press_in(button, "enter")
-  wait(191750ms)
-  expect tab.is_visible("Pause")
-  wait(250ms)
-  expect has_results(tab)
-}
-
 fn has_results(tab: BrowserTab) -> Bool {
   tab.address() == "/?contest=5"
     and tab.is_visible("You caught 3 of 96 bouquets.")
@@ -38,10 +29,9 @@ fn has_results(tab: BrowserTab) -> Bool {
 
 test "late taps where Hop was leave the results, and a later one opens a new contest" {
   set_time_limit(300s)
-  tab = open_contest(5, window: (412, 780), has_touch: true)
-  tab.tap("Start the show")
+  tab = start_show(5, window: (412, 780), has_touch: true)
   hop = middle(tab.bounding_box("Hop"))
-  wait(192s)
+  finish_show(tab, linger: 0s)
   for gap in [100ms, 300ms, 400ms] {
     wait(gap)
     put_down(tab, :finger, hop)
@@ -57,7 +47,9 @@ test "late taps where Hop was leave the results, and a later one opens a new con
 test "an early tap works on Sound alone, and Play again takes one just after the second" {
   set_time_limit(300s)
   tab = open_contest(5, window: (412, 780), has_touch: true)
-  play_to_end(tab, "Start the show")
+  tab.press_in("Start the show", "enter")
+  finish_show(tab, linger: 0s)
+  expect has_results(tab)
   wait(250ms)
   for button in ["Sound", "Play again", "New contest"] { tab.tap(button) }
 
@@ -73,7 +65,9 @@ test "late presses where the stage was leave the results, even one that lifts af
   window = if pointer == :finger { (820, 1180) } else { (960, 1040) }
   tab = open_contest(5, window: window, has_touch: pointer == :finger)
   at = (200.0, if pointer == :finger { 935.0 } else { 857.0 })
-  play_to_end(tab, "Start the show")
+  tab.press_in("Start the show", "enter")
+  finish_show(tab, linger: 0s)
+  expect has_results(tab)
   for (gap, hold) in [(400ms, 0ms), (500ms, 300ms)] {
     wait(gap)
     put_down(tab, pointer, at)
@@ -105,7 +99,9 @@ test "no early press or drag on any control of the results does anything, and a 
   (width, height) = each((412, 780), (820, 1180), (1280, 1000))
   tab = open_contest(5, window: (width, height), has_touch: true)
   tab.set_reduced_motion(true)
-  play_to_end(tab, "Start the show")
+  tab.press_in("Start the show", "enter")
+  finish_show(tab, linger: 0s)
+  expect has_results(tab)
   (untouched, controls) = (all_of_results(tab), result_controls(tab, height))
   expect controls.size >= 4
   for gap in [0ms, 990ms] {
@@ -150,11 +146,13 @@ test "an early press does nothing, wherever it went down and whenever it's lifte
   tab = open_contest(5, window: (412, 780), has_touch: true)
   tab.set_reduced_motion(true)
   keep_game(tab, untouched_game())
-  play_to_end(tab, "Start the show")
+  tab.press_in("Start the show", "enter")
+  finish_show(tab, linger: 0s)
+  expect has_results(tab)
   var rng = random.new(1)
   for at in result_controls(tab, 780) {
     tab.press_in("Play again", "enter")
-    wait(191900ms)
+    wait(show_time - 100ms)
     put_down(tab, pointer, at)
     wait(100ms)
     untouched = all_of_results(tab)
@@ -174,7 +172,9 @@ test "an early press does nothing, wherever it went down and whenever it's lifte
 test "an early finger that's still down holds up neither the keyboard nor a later click" {
   set_time_limit(300s)
   tab = open_contest(5)
-  play_to_end(tab, "Start the show")
+  tab.press_in("Start the show", "enter")
+  finish_show(tab, linger: 0s)
+  expect has_results(tab)
   tab.finger_down("Play again", 10.0, 10.0)
   tab.press_in("1 Discovia's jury", "enter")
   expect tab.is_visible("Whole show")
@@ -195,7 +195,9 @@ test "an early tap doesn't dismiss the notice of a best that couldn't be saved" 
   set_time_limit(300s)
   tab = open_contest(5, window: (412, 780), has_touch: true)
   tab.set_storage_full(true)
-  play_to_end(tab, "Start the show")
+  tab.press_in("Start the show", "enter")
+  finish_show(tab, linger: 0s)
+  expect has_results(tab)
   wait(500ms)
   for button in ["OK", "Dismiss"] { tab.tap(button) }
 
