@@ -1,7 +1,6 @@
 // What the page does for someone who prefers less motion.
 import test_tabs { BrowserTab, css, wait }
-import ./helpers { finish_show, hex, hold_key, picture, show_time, start_show }
-import ./paint/chart { Chart }
+import ./helpers { chart_of, finish_show, hex, hold_key, picture, show_time, start_show }
 import ./rules/countries { Country }
 
 with test_tabs
@@ -43,11 +42,12 @@ test "for everyone else, the journey unrolls for eight seconds" {
 
 // This is the first row of Discovia's outline, in the first place.
 fn top_of_winner(tab: BrowserTab) -> Int? {
-  box = tab.bounding_box(css("canvas"))
-  x = Chart { width: box.width, height: box.height, ceiling: 100.0 }.x(0.85)
+  chart = chart_of(tab)
   List
-    .filled_by(box.height.to_int_clamped(), y => y)
-    .first_where(y => hex(tab.color_at(css("canvas"), x, F64(y))) == Country.discovia.color)
+    .filled_by(chart.height.to_int_clamped(), y => y)
+    .first_where(
+      y => hex(tab.color_at(css("canvas"), chart.x(0.85), F64(y))) == Country.discovia.color
+    )
 }
 
 test "with less motion, nothing on the stage moves by itself, except during the show" {

@@ -4,6 +4,7 @@ import ./helpers {
   account_rows, calls_with, color_on_chart, finish_show, frame_time, ghost_whereabouts, hex,
   keep_game, open_contest, open_with_rival, pace, saved_runs, show_time, standings, start_show,
 }
+import ./ruler { middle_of }
 import ./rules/autopilot { autopilot }
 import ./rules/whole_games { played, untouched_game }
 
@@ -20,7 +21,7 @@ fn has_ghost_at(tab: BrowserTab, place: F64, points: F64, ceiling: F64) -> Bool 
 // These are the places that have an arrow over their middle.
 fn arrows(tab: BrowserTab) -> List<Int> {
   List.filled_by(8, place => place).filter(place => {
-    hex(tab.color_at(css("canvas"), 48.0 + (F64(place) + 0.5) * 112.5 + 3.0, 12.0)) == "#e4f1ff"
+    hex(tab.color_at(css("canvas"), middle_of(place) + 3.0, 12.0)) == "#e4f1ff"
   })
 }
 

@@ -1,5 +1,7 @@
 import json
 import test_tabs { BoundingBox, BrowserTab, TestColor, css, open_blank_tab, wait }
+import ./paint/chart { Chart }
+import ./ruler { x_at, y_at }
 import ./rules/contest { Seed }
 import ./rules/game { Game }
 import ./rules/records { Records }
@@ -113,8 +115,13 @@ pub fn ride_the_leader(tab: BrowserTab) {
 
 // Reads the canvas at a place and a number of points, when `ceiling` is the top of its axis.
 pub fn color_on_chart(tab: BrowserTab, place: F64, points: F64, ceiling: F64) -> TestColor {
-  floor = tab.bounding_box(css("canvas")).height - 96.0
-  tab.color_at(css("canvas"), 48.0 + place * 112.5, floor * (1.0 - points / ceiling))
+  tab.color_at(css("canvas"), x_at(place), y_at(points, ceiling))
+}
+
+// This is for finding things in a window of any size. Its ceiling is made up.
+pub fn chart_of(tab: BrowserTab) -> Chart {
+  box = tab.bounding_box(css("canvas"))
+  Chart { width: box.width, height: box.height, ceiling: 100.0 }
 }
 
 // This samples the first bar's column closely, where any change of the axis shows, and the rest of

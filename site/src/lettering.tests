@@ -1,42 +1,19 @@
 // These read the words and numbers that the page paints on its canvas.
 import test_tabs { css, wait }
-import ./helpers { open_contest, start_show }
-import ./paint/brush { Lettering, Pen }
+import ./helpers { finish_show, open_contest, start_show }
+import ./paint/brush { Lettering }
+import ./ruler { left_margin, place_width, y_at }
 import ./rules/countries { Country }
+import ./transcript { InvisibleInk, Notepad, Transcript, Writing, read_frame }
 
-with test_tabs, Lettering = InvisibleInk {}
-
-type InvisibleInk {}
-
-InvisibleInk is Lettering {
-  fn write(self, _pen: Pen, _text: Str, _x: F64, _y: F64) {}
-}
-
-data Writing { text: Text, x: F64, y: F64 }
-
-fn written_since(start: Size) -> List<Writing> {
-  Lettering.write.calls[start..].map(call => Writing {
-    text: call.args.text,
-    x: call.args.x,
-    y: call.args.y,
-  })
-}
-
-// A wait may cover several frames, so this stops where the first thing is written again.
-fn read_frame() -> List<Writing> {
-  start = Lettering.write.calls.size
-  wait(250ms)
-  written = written_since(start)
-  repeat = written[1..].find_where(it => it.text == written[0].text and it.x == written[0].x)
-  written[..1 + (repeat else written.size - 1)]
-}
+with test_tabs, Transcript = Notepad {}, Lettering = InvisibleInk {}
 
 fn in_order(frame: [Writing]) -> Text { frame.map(it => it.text).join(" ") }
 
 // Gives what's written at the middle of each place, from the left.
-fn columns(frame: [Writing], left: F64, place_width: F64) -> List<Text> {
+fn columns(frame: [Writing], left: F64, width: F64) -> List<Text> {
   List.filled_by(8, place => {
-    in_order(frame.filter(it => it.x.is_near(left + (F64(place) + 0.5) * place_width, 0.01)))
+    in_order(frame.filter(it => it.x.is_near(left + (F64(place) + 0.5) * width, 0.01)))
   })
 }
 
@@ -45,21 +22,19 @@ test "the first call's names, totals, tags, coin and axis read true" {
   _ = start_show(7)
   wait(5750ms)
   frame = read_frame()
-  expect columns(frame, 48.0, 112.5) == [
+  expect columns(frame, left_margin, place_width) == [
     "San Tremolo 5", "Kazoostan 3", "Fjordania 1", "Marzipania 0", "Upper Yodel 0", "Glitzerland 0",
     "Balladia 0", "Discovia 0",
   ]
 
   // Each tag follows its own bar's name and total. Last come the coin and Douze's own total.
-  expect in_order(frame.filter(it => it.x != 24.0))
+  expect in_order(frame.filter(it => it.x != left_margin / 2.0))
     == "Kazoostan 3 +3 Fjordania 1 +1 Marzipania 0 neighbor Upper Yodel 0 Glitzerland Balladia 0 voting Discovia 0 neighbor San Tremolo 5 +5 8 0"
 
   // The axis has 81 points in its 560 pixels.
-  axis = frame.filter(it => it.x == 24.0)
+  axis = frame.filter(it => it.x == left_margin / 2.0)
   expect in_order(axis) == "10 20 30 40 50 60 70"
-  for i, mark in axis {
-    expect mark.y.is_near(560.0 * (1.0 - 10.0 * F64(i + 1) / 81.0), 2.0)
-  }
+  for i, mark in axis { expect mark.y.is_near(y_at(10.0 * F64(i + 1), 81.0), 2.0) }
 }
 
 // These are contest 7's ballots. Each names the countries that get 1, 3, 5, 8 and 12 points.
@@ -110,22 +85,24 @@ fn painted_totals(written: [Writing]) -> List<List<Text>> {
 
 // Each thing that's written is a round trip to the browser, and a small screen has the fewest.
 const small_window = (390, 400)
+const small_left_margin = 26.0
+const small_place_width = 44.6875
 
 test "every frame of a show has each bar's own total, and so does the closing chart" {
   set_time_limit(10m)
   tab = start_show(7, window: small_window)
-  start = Lettering.write.calls.size
+  start = Transcript.size()
 
   // Balladia's public is about to vote, so hearts recall its jury's 8 and 12. The coin has a 1,
   // and Douze stands on Balladia.
   wait(108750ms)
-  expect in_order(read_frame().filter(it => it.x != 13.0))
+  expect in_order(read_frame().filter(it => it.x != small_left_margin / 2.0))
     == "KAZ 42 MAR 32 12 GLI 32 TRE 31 YOD 27 FJO 21 BAL DIS 65 8 1 11"
-  wait(84s)
-  expect painted_totals(written_since(start)) == running_totals()
+  finish_show(tab, from: 109s)
+  expect painted_totals(Transcript.since(start)) == running_totals()
   tab.type("Retrace your journey", "23040")
   closing = read_frame()
-  expect columns(closing, 26.0, 44.6875)
+  expect columns(closing, small_left_margin, small_place_width)
     == ["DIS 110", "TRE 64", "GLI 59", "MAR 58", "KAZ 57", "YOD 48", "FJO 42", "BAL 26"]
   expect closing.last()?.text == "Contest no. 7 · 0 bouquets"
 }
@@ -142,7 +119,9 @@ test "a cheer from the rehearsal isn't painted over the show" {
 }
 
 // The axis is left out, since it eases from one game's height to the next's.
-fn read_words() -> Text { in_order(read_frame().filter(it => it.x != 13.0)) }
+fn read_words() -> Text {
+  in_order(read_frame().filter(it => it.x != small_left_margin / 2.0))
+}
 
 test "a game opens with the same words as on a fresh page, whichever game it replaces" {
   set_time_limit(300s)

@@ -1,5 +1,6 @@
 import test_tabs { BrowserTab, TestColor, css, wait }
 import ./helpers { color_on_chart, finish_show, hex, hold_key, ride_the_leader, start_show }
+import ./ruler { x_at, y_at }
 import ./rules/contest { Seed }
 import ./rules/game { Game }
 import ./rules/journey { Spot }
@@ -181,7 +182,7 @@ test "every step of a winding journey is on the closing chart, and none before i
 
 // The line is thin, so this looks a pixel each way too. The sky and the bars' bodies are darker.
 fn is_lit(tab: BrowserTab, spot: Spot, ceiling: F64) -> Bool {
-  (x, y) = (48.0 + spot.x * 112.5, 560.0 * (1.0 - spot.y / ceiling))
+  (x, y) = (x_at(spot.x), y_at(spot.y, ceiling))
   [(0.0, 0.0), (-1.0, 0.0), (1.0, 0.0), (0.0, -1.0), (0.0, 1.0)].any(((across, down)) => {
     color = tab.color_at(css("canvas"), x + across, y + down)
     max(color.r, max(color.g, color.b)) > 150
@@ -198,7 +199,7 @@ test "nothing on the closing chart hides a footprint" {
   // Each is rounded to two pixels, since one look will do for those that are as close as that.
   var hidden = Map
     .of(game.journey.path, spot => {
-      (x, y) = (48.0 + spot.x * 112.5, 560.0 * (1.0 - spot.y / ceiling))
+      (x, y) = (x_at(spot.x), y_at(spot.y, ceiling))
       (((x / 2.0).to_int_clamped(), (y / 2.0).to_int_clamped()), (x, y))
     })
     .values()

@@ -1,7 +1,7 @@
 import test_tabs { BrowserTab, TestColor, css, wait }
-import ./helpers { color_on_chart, hex, open_contest, standings, start_show }
+import ./helpers { chart_of, color_on_chart, hex, open_contest, standings, start_show }
 import ./paint/brush { boards, chalk, gold }
-import ./paint/chart { Chart }
+import ./ruler { floor_y, middle_of }
 import ./rules/bouquets { hang_bouquets }
 import ./rules/contest { Seed }
 import ./rules/countries { Country }
@@ -146,8 +146,7 @@ test "at any width, the flag, name, heart and tag beneath a bar keep within its 
 
 // These are the places that have some paint in the last whole column of their plate.
 fn crowded_places(tab: BrowserTab) -> List<Int> {
-  box = tab.bounding_box(css("canvas"))
-  chart = Chart { width: box.width, height: box.height, ceiling: 100.0 }
+  chart = chart_of(tab)
   rows = List.filled_by(
     ((chart.height - chart.floor()) / 4.0).to_int_clamped() - 2,
     i => chart.floor() + 8.0 + 4.0 * F64(i),
@@ -160,9 +159,8 @@ fn crowded_places(tab: BrowserTab) -> List<Int> {
 
 // Reads one pixel for each bar, this far to the right of its middle and below the floor.
 fn colors_beneath(tab: BrowserTab, right: F64, down: F64) -> List<Text> {
-  floor = tab.bounding_box(css("canvas")).height - 96.0
   List.filled_by(8, place => {
-    hex(tab.color_at(css("canvas"), 48.0 + (F64(place) + 0.5) * 112.5 + right, floor + down))
+    hex(tab.color_at(css("canvas"), middle_of(place) + right, floor_y + down))
   })
 }
 
@@ -188,8 +186,7 @@ test "on a phone that's on its side, all of Douze is in view throughout a high t
 
 // No flower reaches the top row of the canvas, and the highest bouquet is somewhere beneath it.
 fn are_bouquets_whole(tab: BrowserTab, contest: Seed, call: Size) -> Bool {
-  box = tab.bounding_box(css("canvas"))
-  chart = Chart { width: box.width, height: box.height, ceiling: 100.0 }
+  chart = chart_of(tab)
   bouquets = hang_bouquets(contest, call)
   columns = bouquets.flat_map(it => [-8.0, -3.0, 0.0, 3.0, 8.0].map(aside => chart.x(it.x) + aside))
   if columns.any(x => is_flower(tab.color_at(css("canvas"), x, 0.0))) { return false }

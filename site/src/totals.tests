@@ -3,51 +3,20 @@
 import random
 import test_tabs { BrowserTab, TestColor, css, wait }
 import ./helpers {
-  ghost_whereabouts, hex, keep_game, open_contest, open_with_rival, start_show, whereabouts,
+  chart_of, ghost_whereabouts, hex, keep_game, open_contest, open_with_rival, start_show,
+  whereabouts,
 }
-import ./paint/brush { Lettering, Pen }
+import ./paint/brush { Lettering }
 import ./paint/chart { Chart }
 import ./rules/countries { Country }
 import ./rules/mascot { Controls }
 import ./rules/whole_games { played, untouched_game }
+import ./transcript { InvisibleInk, Notepad, Transcript, Writing, read_frame }
 
-with test_tabs, Transcript = Notepad {}, Lettering = NotingInk {}
-
-data Writing { text: Text, x: F64, y: F64 }
-
-// Each look at `Lettering.write.calls` keeps a copy of them all, which is too much for a whole
-// show.
-port Transcript {
-  add(writing: Writing)
-  tear_off() -> List<Writing>
-}
-
-shared type Notepad { written: List<Writing> = [] }
-
-Notepad is Transcript {
-  fn add(edit self, writing: Writing) { @written.push(writing) }
-  fn tear_off(edit self) -> List<Writing> { replace(edit @written, []) }
-}
-
-type NotingInk {}
-
-NotingInk is Lettering {
-  fn write(self, _pen: Pen, text: Str, x: F64, y: F64) { Transcript.add(Writing { text, x, y }) }
-}
-
-fn read_frame(time: Duration = 250ms) -> List<Writing> {
-  _ = Transcript.tear_off()
-  wait(time)
-  Transcript.tear_off()
-}
+with test_tabs, Transcript = Notepad {}, Lettering = InvisibleInk {}
 
 // These are her feathers and her wings.
 const plumage: List<Text> = ["#ffe14a", "#f5b81c"]
-
-fn chart_of(tab: BrowserTab) -> Chart {
-  box = tab.bounding_box(css("canvas"))
-  Chart { width: box.width, height: box.height, ceiling: 100.0 }
-}
 
 // A bar's total is the number that's written in line with its name.
 fn total_of(frame: [Writing], country: Country) -> Writing {

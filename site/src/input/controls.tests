@@ -3,6 +3,7 @@ import test_tabs { BrowserTab, css, wait }
 import ../helpers {
   finish_show, hold_key, open_contest, saved_runs, standings, start_show, whereabouts,
 }
+import ../ruler { middle_of }
 import ../rules/countries { Country }
 import ../rules/game { Game }
 
@@ -122,7 +123,7 @@ fn fumble(tab: BrowserTab, edit rng: Rng) -> List<Finger> {
   var held = List<Finger>()
   for _ in 0..6 {
     finger = Finger { number: rng.between(1, 3), over: Country.all[rng.below(8)] }
-    x = 48.0 + 112.5 * (F64(Int(finger.over)) + 0.5)
+    x = middle_of(Int(finger.over))
     match held.find_where(it => it.number == finger.number) {
       none => {
         tab.finger_down(css("canvas"), x, 300.0, finger: finger.number)
