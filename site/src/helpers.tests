@@ -40,8 +40,8 @@ pub fn start_show(
   tab
 }
 
-// Plays a show that's `from` its start to its end, with a key held or else untouched. It then
-// lingers on the results, which take no presses for their first second.
+// Plays a show `from` the time that it has reached to its end, with a key held or else untouched.
+// It then lingers on the results, which take no presses for their first second.
 pub fn finish_show(
   tab: BrowserTab,
   from: Duration = 0s,

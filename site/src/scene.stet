@@ -7,20 +7,16 @@ import ./session
 
 const unrolling_ms = 8000.0
 
-// A rehearsal or a show is live. After a show, its closing chart draws the journey as far as the
-// tick that's been `traced`, and a replay of one call may cover that chart.
-pub type Scene = live | closing(traced: Tick) | replay(Playback)
+// A rehearsal or a show is live. After a show comes its closing chart, which a replay of one call
+// may cover.
+pub type Scene = live | closing | replay(Playback)
 
-// It was chosen when the closing chart had been `traced` this far.
-pub data Playback { replay: Replay, is_running: Bool, traced: Tick }
+pub data Playback { replay: Replay, is_running: Bool }
 
 pub var current = Scene.live
 
-pub live traced: Tick = match @current {
-  :live => 0
-  :closing(tick) => tick
-  :replay(playback) => playback.traced
-}
+// The closing chart draws the journey as far as this tick, which it keeps beneath a replay.
+pub var traced: Tick = 0
 
 pub live replayed_call: Call? = if @current is :replay(playback) {
   playback.replay.game.show.call()
@@ -67,11 +63,9 @@ pub fn go_live() {
 pub action unroll_journey() {
   restart if running
 
-  @current = :closing(unrolled(0.0))
+  (@current, @traced) = (:closing, unrolled(0.0))
   began = await Window.next_frame()
-  while @traced < show_ticks {
-    @current = :closing(unrolled((await Window.next_frame()) - began))
-  }
+  while @traced < show_ticks { @traced = unrolled((await Window.next_frame()) - began) }
 }
 
 fn unrolled(elapsed_ms: F64) -> Tick {
@@ -81,16 +75,13 @@ fn unrolled(elapsed_ms: F64) -> Tick {
 
 pub fn trace_to(tick: Tick) {
   unroll_journey.stop()
-  @current = :closing(tick)
+  (@current, @traced) = (:closing, tick)
 }
 
 pub fn replay_call(call: Call) {
   unroll_journey.stop()
-  @current = :replay(Playback {
-    replay: Replay(session.tape, call),
-    is_running: not keeps_still(:scene),
-    traced: @traced,
-  })
+  @current =
+    :replay(Playback { replay: Replay(session.tape, call), is_running: not keeps_still(:scene) })
 }
 
 pub fn stop_replay_at(offset: Int) {

@@ -13,7 +13,7 @@ import ./race
 import ./rules/game { Game }
 import ./rules/mascot { Mascot }
 import ./rules/run { Run }
-import ./rules/timetable { Tick, show_ticks }
+import ./rules/timetable { show_ticks }
 import ./scene
 import ./session
 import ./sound
@@ -30,7 +30,7 @@ var sparkles = Sparkles()
 
 live description = match scene.current {
   :live => describe(session.game, race.ghost)
-  :closing(_) => describe(session.game, none)
+  :closing => describe(session.game, none)
   :replay(playback) => describe(playback.replay.game, race.ghost)
 }
 
@@ -98,7 +98,7 @@ fn play(seconds: F64) {
 fn zoom(seconds: F64) {
   wanted = match scene.current {
     :live => live_ceiling(session.game)
-    :closing(_) | :replay(_) => closing_ceiling(session.game)
+    :closing | :replay(_) => closing_ceiling(session.game)
   }
 
   if keeps_still(:scene) {
@@ -115,13 +115,13 @@ fn paint(pen: Pen, chart: Chart) {
       paint_live(pen, roomy, session.game, race.ghost, decoration_time(session.game))
       if not keeps_still(:decoration) { @sparkles.paint(pen, roomy) }
     }
-    :closing(traced) => {
-      roomy = keep_axis(with_room_for_journey(chart, traced))
-      paint_closing(pen, roomy, session.game, traced)
+    :closing => {
+      roomy = keep_axis(with_room_for_journey(chart))
+      paint_closing(pen, roomy, session.game, scene.traced)
     }
     :replay(playback) => {
       // A replay has an axis of its own. What comes next goes on from the closing chart's.
-      _ = keep_axis(with_room_for_journey(chart, playback.traced))
+      _ = keep_axis(with_room_for_journey(chart))
       (game, roomy) = (playback.replay.game, with_room_for_replay(chart, playback.replay.ending))
       paint_replay(pen, roomy, game, race.ghost, decoration_time(game))
     }
@@ -136,8 +136,8 @@ fn keep_axis(chart: Chart) -> Chart {
 }
 
 // An axis that keeps still has room for the whole journey, wherever the slider is.
-fn with_room_for_journey(chart: Chart, traced: Tick) -> Chart {
-  shown = if keeps_still(:scene) { show_ticks } else { traced }
+fn with_room_for_journey(chart: Chart) -> Chart {
+  shown = if keeps_still(:scene) { show_ticks } else { scene.traced }
   chart.with_room_at(session.game.journey.until(shown).peak())
 }
 
